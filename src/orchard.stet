@@ -1,0 +1,128 @@
+// What the grower supplies, and the rules for when one tree can pollinate another.
+
+// Positions are whole centimetres, so that a tree exactly at the edge of reach is judged exactly.
+// The ranges only keep the arithmetic from overflowing.
+pub type Coordinate = Int where -1_000_000_000_000 <= it <= 1_000_000_000_000
+pub type Length = Int where 1 <= it <= 1_000_000
+
+pub const max_spots = 1_000_000
+pub type TreeCount = Int where 0 <= it <= max_spots
+pub type Days = Int where 1 <= it <= 366
+
+// A position in `Orchard.varieties`.
+pub type VarietyId = Size
+
+// The first and last days in flower, as day numbers.
+pub data Bloom { first: i32, last: i32 } where first <= last
+
+pub data Variety {
+  name: Text,
+  wanted: TreeCount,             // This includes the trees that are already there.
+  is_pollen_only: Bool = false,  // It isn't grown for fruit, so it needs no donor.
+  blooms: List<Bloom> = [],      // One for each season.
+  pollinates: List<VarietyId> = [],
+}
+
+// Rows are parallel. Each stands at `x`, and runs from `y` toward larger values of y. Its spots are
+// `first..first + size` in `Orchard.spots`.
+pub data Row { name: Text, x: Coordinate, y: Coordinate, spacing: Length, first: Size, size: Size }
+
+// A place for one tree.
+pub data Spot { row: Size, x: Coordinate, y: Coordinate, existing: VarietyId? = none }
+
+pub data Orchard {
+  seasons: List<Text>,
+  varieties: List<Variety>,
+  rows: List<Row> = [],
+  spots: List<Spot> = [],
+  reach: Length,
+  min_overlap: Days = 1,
+}
+
+pub fn Row.end(self) -> Int { @first + @size }
+
+pub fn Orchard.add_row(
+  edit self,
+  name: Str,
+  x: Coordinate,
+  y: Coordinate,
+  spacing: Length,
+  size: TreeCount,
+) {
+  row = @rows.size
+  @rows.push(Row { name, x, y, spacing, first: @spots.size, size })
+  for step in 0..size { @spots.push(Spot { row, x, y: y + step * spacing }) }
+}
+
+pub spec fn is_in_flower(bloom: Bloom, day: Int) -> Bool { bloom.first <= day <= bloom.last }
+
+// Both are in flower for a stretch of this many days.
+pub spec fn flower_together(a: Bloom, b: Bloom, days: Int) -> Bool {
+  spec start = max(Int(a.first), Int(b.first))
+  is_in_flower(a, start)
+    and is_in_flower(b, start)
+    and is_in_flower(a, start + days - 1)
+    and is_in_flower(b, start + days - 1)
+}
+
+// The table lists the pair in this direction, and the two flower together in every season.
+pub spec fn is_suitable(orchard: Orchard, donor: Int, receiver: Int) -> Bool {
+  if not (0 <= donor < orchard.varieties.size and 0 <= receiver < orchard.varieties.size) {
+    return false
+  }
+
+  giving = orchard.varieties[donor]
+  taking = orchard.varieties[receiver]
+  (any listed in giving.pollinates { listed == receiver })
+    and every season in 0..orchard.seasons.size {
+      season < giving.blooms.size
+        and season < taking.blooms.size
+        and flower_together(giving.blooms[season], taking.blooms[season], orchard.min_overlap)
+    }
+}
+
+pub spec fn is_within(a: Spot, b: Spot, reach: Int) -> Bool {
+  (a.x - b.x) * (a.x - b.x) + (a.y - b.y) * (a.y - b.y) <= reach * reach
+}
+
+pub fn shared_days(a: Bloom, b: Bloom) -> Int {
+  claim every day: Int {
+    if is_in_flower(a, day) and is_in_flower(b, day) { result >= 1 }
+  }
+
+  claim if a.last < b.first or b.last < a.first { result == 0 }
+
+  max(Int(min(a.last, b.last)) - max(a.first, b.first) + 1, 0)
+}
+
+pub fn Orchard.overlap(self, a: VarietyId, b: VarietyId, season: Size) -> Int {
+  shared_days(@varieties[a].blooms[season], @varieties[b].blooms[season])
+}
+
+// Says whether pollen of the donor's variety is of use to the receiver's, wherever they stand.
+pub fn Orchard.suits(self, donor: VarietyId, receiver: VarietyId) -> Bool {
+  require donor < @varieties.size and receiver < @varieties.size
+  claim result == is_suitable(self, donor, receiver)
+
+  // What the receiver can pollinate plays no part.
+  claim if not @varieties[donor].pollinates.has(receiver) { not result }
+
+  if not @varieties[donor].pollinates.has(receiver) { return false }
+  for season in 0..@seasons.size {
+    if @overlap(donor, receiver, season) < @min_overlap { return false }
+  }
+
+  true
+}
+
+pub fn squared_distance(a: Spot, b: Spot) -> i128 {
+  across = i128(a.x - b.x)
+  along = i128(a.y - b.y)
+  across * across + along * along
+}
+
+pub fn reaches(a: Spot, b: Spot, reach: Length) -> Bool {
+  claim result == is_within(a, b, reach)
+
+  squared_distance(a, b) <= reach * reach
+}
