@@ -1,0 +1,76 @@
+// Reads the grower's CSV files, and words what's wrong with them.
+import csv
+import unicode
+
+pub table Sheet | file_name: Str {
+  varieties     | "varieties.csv"
+  bloom         | "bloom.csv"
+  pollination   | "pollination.csv"
+}
+
+// A mistake in the input. It has no line if it's about the sheet as a whole.
+pub data Mistake { sheet: Sheet, line: Int? = none, message: Text }
+
+pub fn Mistake.describe(self) -> Text {
+  place = if @line is some(line) { "{@sheet.file_name}, line {line}" } else { @sheet.file_name }
+  "{place}: {@message}"
+}
+
+// Where a record came from.
+pub data Line { sheet: Sheet, number: Int }
+
+pub fn Line.mistake(self, message: Str) -> Mistake {
+  Mistake { sheet: @sheet, line: @number, message }
+}
+
+// Returns each record with its line. Columns are found by their headings, in any case or order.
+pub fn records<T: csv.Csv + Owned>(
+  sheet: Sheet,
+  text: Str,
+  optional: [Str] = [],
+) -> List<(Line, T)> {
+  options = csv.RecordOptions { allow_missing: optional, trim_cells: true }
+  var found = List<(Line, T)>()
+  {
+    var reader = csv.named_reader(text, ',')
+    reader.rename_columns(name => name.trim().lower_ascii().replace(" ", "_"))
+    while reader.next() {
+      // Spreadsheets save an empty row as a line of commas.
+      if reader.row.all(cell => cell.is_blank()) { continue }
+      found.push((Line { sheet, number: reader.line }, reader.decode<T>(options)))
+    }
+  } catch e {
+    fail match e {
+      csv.ParseError(bad) => Mistake { sheet, line: bad.line, message: "{bad.kind.message()}" }
+      csv.RecordError(bad) => Mistake {
+        sheet,
+        line: bad.line,
+        message: "{bad.column}: {bad.message}",
+      }
+    }
+  }
+
+  found
+}
+
+// Names are printed in the report, so they can't be blank or move the cursor.
+pub type Name = Text
+  where not unicode.trim(it).is_empty(), "can't be blank",
+    not it.chars.any(c => c.is_unsafe_to_print() or c == '\n' or c == '\t'),
+    "can't have a control character"
+
+// Numbers the names in one sheet, so that other sheets can refer to them in any case.
+pub type Names { sheet: Sheet, ids: Map<Text, Size> = Map() }
+
+pub fn Names.new(sheet: Sheet) -> Names { Names { sheet } }
+
+pub fn Names.add(edit self, name: Str, line: Line) {
+  key = unicode.name_key(name)
+  if @ids.has(key) { fail line.mistake("\"{name}\" is listed twice") }
+  id = @ids.size
+  @ids[key] = id
+}
+
+pub fn Names.id(self, name: Str, line: Line) -> Size {
+  @ids.get(unicode.name_key(name)) else fail line.mistake("\"{name}\" isn't in {@sheet.file_name}")
+}

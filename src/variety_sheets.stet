@@ -1,0 +1,101 @@
+// Reads the varieties, their bloom dates and the pollination table.
+import csv
+import time
+import unicode
+import ./orchard { Bloom, TreeCount, Variety }
+import ./sheet { Mistake, Name, Names }
+
+// A mistyped year would make a bloom overlap every other, so a season this long is refused.
+const max_season_days = 183
+
+data VarietyRecord { variety: Name, wanted: TreeCount, pollen_only: Text? }
+data BloomRecord { variety: Name, season: Name, first: time.Date, last: time.Date }
+data PollinationRecord { donor: Name, pollinates: Text? }
+VarietyRecord is csv.Csv
+BloomRecord is csv.Csv
+PollinationRecord is csv.Csv
+
+pub data Catalogue { varieties: List<Variety>, names: Names, seasons: List<Text> = [] }
+
+pub fn read(varieties: Str, bloom: Str, pollination: Str) -> Catalogue {
+  var catalogue = read_varieties(varieties)
+  catalogue.read_bloom(bloom)
+  catalogue.read_pollination(pollination)
+  catalogue
+}
+
+fn read_varieties(text: Str) -> Catalogue {
+  var varieties = List<Variety>(), names = Names(:varieties)
+  for (line, record) in sheet.records<VarietyRecord>(:varieties, text, ["pollen_only"]) {
+    if record.variety.contains(";") { fail line.mistake("a variety's name can't have a semicolon") }
+    is_pollen_only = match (record.pollen_only else "").lower_ascii() {
+      "yes" => true
+      "no" | "" => false
+      else => fail line.mistake("pollen_only: must be yes, no or empty")
+    }
+
+    names.add(record.variety, line)
+    varieties.push(Variety { name: record.variety, wanted: record.wanted, is_pollen_only })
+  }
+
+  if varieties.is_empty() {
+    fail Mistake { sheet: :varieties, message: "no varieties are listed" }
+  }
+
+  Catalogue { varieties, names }
+}
+
+// One season's dates so far.
+data Season { name: Text, span: Bloom, blooms: Map<Size, Bloom> = Map() }
+
+fn Catalogue.read_bloom(edit self, text: Str) {
+  var seasons = Map<Text, Season>()
+  for (line, record) in sheet.records<BloomRecord>(:bloom, text) {
+    id = @names.id(record.variety, line)
+    if record.last < record.first { fail line.mistake("the last day is before the first") }
+    bloom = Bloom { first: i32(record.first.day_number()), last: i32(record.last.day_number()) }
+    key = unicode.name_key(record.season)
+    edit season = seasons.get_or_insert(key, Season { name: record.season, span: bloom })
+    if season.blooms.has(id) {
+      fail line.mistake("{record.variety} already has dates for the season \"{season.name}\"")
+    }
+
+    season.blooms[id] = bloom
+    season.span = Bloom {
+      first: min(season.span.first, bloom.first),
+      last: max(season.span.last, bloom.last),
+    }
+
+    if season.span.last - season.span.first > max_season_days {
+      fail line.mistake(
+        "the season \"{season.name}\" would last over half a year, so check the years"
+      )
+    }
+  }
+
+  if seasons.is_empty() {
+    fail Mistake { sheet: :bloom, message: "no bloom dates are listed" }
+  }
+
+  for _, season in seasons {
+    @seasons.push(season.name)
+    for id in 0..@varieties.size {
+      bloom = season.blooms.get(id) else fail Mistake {
+        sheet: :bloom,
+        message: "{@varieties[id].name} has no dates for the season \"{season.name}\"",
+      }
+
+      @varieties[id].blooms.push(bloom)
+    }
+  }
+}
+
+fn Catalogue.read_pollination(edit self, text: Str) {
+  for (line, record) in sheet.records<PollinationRecord>(:pollination, text) {
+    donor = @names.id(record.donor, line)
+    for name in (record.pollinates else "").split(';') {
+      if name.is_blank() { continue }
+      @varieties[donor].pollinates.push_unique(@names.id(name.trim(), line))
+    }
+  }
+}

@@ -1,0 +1,80 @@
+const two_varieties = "variety,wanted\nCox,10\nBramley,30\n"
+const one_way = "donor,pollinates\nCox,Bramley\n"
+const dates = """
+  variety,season,first,last
+  Cox,early,2024-04-10,2024-04-20
+  Bramley,early,2024-04-15,2024-04-25
+  Bramley,late,2021-05-05,2021-05-15
+  Cox,late,2021-05-01,2021-05-05
+
+  """
+
+fn complaint(
+  varieties: Str = two_varieties,
+  bloom: Str = dates,
+  pollination: Str = one_way,
+) -> Text {
+  _ = read(varieties, bloom, pollination) catch mistake { return mistake.describe() }
+  "accepted"
+}
+
+test "each variety gets its own dates, in the order of the seasons" {
+  catalogue = read(two_varieties, dates, one_way)
+  [cox, bramley] = catalogue.varieties else panic("there are two")
+  expect catalogue.seasons == ["early", "late"]
+  expect (cox.wanted, bramley.wanted) == (10, 30)
+  expect orchard.shared_days(cox.blooms[0], bramley.blooms[0]) == 6
+  expect orchard.shared_days(cox.blooms[1], bramley.blooms[1]) == 1
+}
+
+test "a line of the table is read from donor to receiver only" {
+  varieties = read(two_varieties, dates, one_way).varieties
+  expect varieties[0].pollinates == [1]
+  expect varieties[1].pollinates.is_empty()
+}
+
+test "sheets may be untidy" {
+  varieties =
+    "\u{feff}Wanted, Variety ,Pollen only,Notes\r\n10, COX ,Yes,\r\n,,,\r\n30,Bramley,,x\r\n"
+  catalogue =
+    read(varieties, dates, "donor,pollinates\ncox, bramley; Cox;\nCox,Bramley\nBramley,\n")
+  expect catalogue.varieties.map(variety => variety.is_pollen_only) == [true, false]
+  expect catalogue.varieties[0].pollinates == [1, 0]
+}
+
+test "mistakes in the varieties are named" {
+  expect complaint("") == "varieties.csv: no varieties are listed"
+  expect complaint(two_varieties + "cox,1") == `varieties.csv, line 4: "cox" is listed twice`
+  expect complaint(two_varieties + "Gala,-1")
+    == "varieties.csv, line 4: wanted: must be 0 to 1000000"
+  expect complaint(two_varieties + "Gala")
+    == "varieties.csv, line 4: a row has a different number of cells than the header"
+  expect complaint(two_varieties + " ,1") == "varieties.csv, line 4: variety: can't be blank"
+  expect complaint(two_varieties + "Ga\u{1b}la,1")
+    == "varieties.csv, line 4: variety: can't have a control character"
+  expect complaint(two_varieties + "A;B,1")
+    == "varieties.csv, line 4: a variety's name can't have a semicolon"
+  expect complaint("variety\nCox")
+    == "varieties.csv, line 2: wanted: there's no column with this name"
+  expect complaint("variety,wanted,pollen_only\nCox,1,maybe")
+    == "varieties.csv, line 2: pollen_only: must be yes, no or empty"
+}
+
+test "a missing season is refused, and not assumed to overlap" {
+  expect complaint(bloom: dates + "Cox,mild,2020-04-01,2020-04-09")
+    == `bloom.csv: Bramley has no dates for the season "mild"`
+  expect complaint(bloom: "variety,season,first,last") == "bloom.csv: no bloom dates are listed"
+}
+
+test "mistakes in the dates and the table are named" {
+  expect complaint(bloom: dates + "Cox,Late,2021-05-01,2021-05-02")
+    == `bloom.csv, line 6: Cox already has dates for the season "late"`
+  expect complaint(bloom: dates + "Cox,mild,2020-04-09,2020-04-01")
+    == "bloom.csv, line 6: the last day is before the first"
+  expect complaint(bloom: dates + "Cox,mild,2020-04-01,2020-04-31")
+    == "bloom.csv, line 6: last: must be a date, such as 2026-01-02"
+  expect complaint(bloom: dates.replace("2024-04-20", "2025-04-20"))
+    == `bloom.csv, line 2: the season "early" would last over half a year, so check the years`
+  expect complaint(pollination: one_way + "Cox,Bramley;Gala")
+    == `pollination.csv, line 3: "Gala" isn't in varieties.csv`
+}
