@@ -6,6 +6,8 @@ pub table Sheet | file_name: Str {
   varieties     | "varieties.csv"
   bloom         | "bloom.csv"
   pollination   | "pollination.csv"
+  rows          | "rows.csv"
+  existing      | "existing.csv"
 }
 
 // A mistake in the input. It has no line if it's about the sheet as a whole.

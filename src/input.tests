@@ -1,0 +1,75 @@
+const two_rows = "row,x,y,spacing,spots\nWest,0,0,2.5,4\nEast,4.25,-1,3,2\n"
+
+fn sheets(rows: Str, existing: Str) -> Sheets {
+  Sheets {
+    varieties: "variety,wanted\nCox,10\nGala,3\n",
+    bloom: "variety,season,first,last\nCox,a,2024-04-10,2024-04-20\nGala,a,2024-04-15,2024-04-25\n",
+    pollination: "donor,pollinates\nCox,Gala\n",
+    rows,
+    existing: "row,spots,variety\n{existing}",
+  }
+}
+
+fn complaint(rows: Str = two_rows, existing: Str = "") -> Text {
+  _ = read(sheets(rows, existing), 1500, 1) catch mistake { return mistake.describe() }
+  "accepted"
+}
+
+test "rows become spots, in centimetres" {
+  site = read(sheets(two_rows, ""), 1500, 1)
+  expect site.spots.map(spot => (spot.x, spot.y))
+    == [(0, 0), (0, 250), (0, 500), (0, 750), (425, -100), (425, 200)]
+}
+
+test "existing trees are numbered from 1 in their row" {
+  site = read(sheets(two_rows, "west,2-3,gala\nEast,2,Cox"), 1500, 1)
+  expect site.spots.map(spot => spot.existing) == [none, some(1), some(1), none, none, some(0)]
+}
+
+test "rows may share a line if they don't overlap" {
+  expect complaint(two_rows + "Top,0,7.51,1,5") == "accepted"
+  expect complaint(two_rows + "Top,0,7.5,1,5") == `rows.csv: the rows "West" and "Top" overlap`
+  expect complaint(two_rows + "Low,0,-3,1,4") == `rows.csv: the rows "Low" and "West" overlap`
+}
+
+test "mistakes in the rows are named" {
+  expect complaint("") == "rows.csv: no rows are listed"
+  expect complaint(two_rows + "west,9,0,1,1") == `rows.csv, line 4: "west" is listed twice`
+  expect complaint(two_rows + "3,9,0,0,1").starts_with("rows.csv, line 4: spacing: must be")
+  expect complaint(two_rows + "3,9,0,1,0") == "rows.csv, line 4: spots: must be 1 to 1000000"
+  expect complaint(two_rows + "3,9.001,0,1,1").starts_with("rows.csv, line 4: x: ")
+  expect complaint(two_rows + "3,9,0,1,999995")
+    == "rows.csv, line 4: the rows have more than 1,000,000 spots in all"
+}
+
+test "mistakes in the existing trees are named" {
+  expect complaint(existing: "North,1,Cox") == `existing.csv, line 2: "North" isn't in rows.csv`
+  expect complaint(existing: "West,1,Fuji") == `existing.csv, line 2: "Fuji" isn't in varieties.csv`
+  expect complaint(existing: "West,{each("0", "5", "4-9223372036854775807")},Cox")
+    == `existing.csv, line 2: the row "West" only has spots 1 to 4`
+  expect complaint(existing: "West,{each("3-2", "-1", "1-", "all")},Cox")
+    == "existing.csv, line 2: spots: must be a number such as 7, or a range such as 1-20"
+  expect complaint(existing: "West,1-2,Cox\nWest,2,Cox")
+    == `existing.csv, line 3: spot 2 of the row "West" already has a tree`
+}
+
+test "a damaged sheet is read or refused, and never panics" (
+  which: sheet.Sheet,
+  position: u16,
+  new_byte: u8?,
+) {
+  var damaged = sheets(two_rows, "West,2-3,Gala\n")
+  edit text = match which {
+    :varieties => damaged.varieties
+    :bloom => damaged.bloom
+    :pollination => damaged.pollination
+    :rows => damaged.rows
+    :existing => damaged.existing
+  }
+
+  var bytes = copy text.bytes
+  at = Int(position) % bytes.size
+  if new_byte is some(byte) { bytes[at] = byte } else { bytes.truncate(at) }
+  text = bytes.utf8_lossy()
+  _ = read(damaged, 1500, 1) catch mistake { expect not mistake.message.is_empty() }
+}
