@@ -99,6 +99,13 @@ pub fn Orchard.overlap(self, a: VarietyId, b: VarietyId, season: Size) -> Int {
   shared_days(@varieties[a].blooms[season], @varieties[b].blooms[season])
 }
 
+// Returns how many days two varieties flower together in their worst season.
+pub fn Orchard.shortest_overlap(self, a: VarietyId, b: VarietyId) -> Int {
+  var days = @overlap(a, b, 0)
+  for season in 1..@seasons.size { days = min(days, @overlap(a, b, season)) }
+  days
+}
+
 // Says whether pollen of the donor's variety is of use to the receiver's, wherever they stand.
 pub fn Orchard.suits(self, donor: VarietyId, receiver: VarietyId) -> Bool {
   require donor < @varieties.size and receiver < @varieties.size
