@@ -1,0 +1,179 @@
+// A layout that's being worked on. It keeps its score up to date as trees are changed, and can undo
+// changes, so the search tries an idea by making it and looking at the score.
+import ./nearby { Nearby }
+import ./orchard { Orchard, VarietyId }
+import ./targets { Target }
+
+// Lower is better, and an earlier field outweighs all of the later ones.
+pub data Score {
+  gaps: Int,    // Trees that have no donor, though some variety would suit them.
+  barren: Int,  // Trees beyond the target, of varieties that nothing can pollinate.
+  short: Int,   // Trees that are missing from the targets.
+  extra: Int,   // Trees that nobody wanted.
+  mixed_rows: Int,
+  breaks: Int,  // Places along a row where one spot differs from the next.
+}
+
+pub Score is Ordered
+
+// A gap is only counted for a variety that's `:coverable`. Otherwise the search would leave out a
+// whole variety for want of a line in the table, where the grower is better off being told.
+pub type Need = nothing | coverable | hopeless
+
+data Change { spot: Size, was: VarietyId? }
+
+pub type Draft {
+  pub readonly site: Frozen<Orchard>,
+  pub readonly near: Frozen<Nearby>,
+  pub readonly targets: List<Target>,
+  pub readonly needs: List<Need>,  // For each variety.
+  pub readonly suits: List<List<Bool>>,  // By donor, and then by receiver.
+  pub readonly trees: List<VarietyId?>,  // For each spot.
+  pub readonly counts: List<Int>,  // For each variety.
+  pub readonly work: Int = 0,  // Roughly how many steps were taken. It bounds the search.
+  donors: List<Int>,  // For each spot, how many donors its tree has.
+  row_counts: List<Map<VarietyId, Int>>,  // A variety is dropped when its count reaches 0.
+  gaps: Int = 0,
+  mixed_rows: Int = 0,
+  breaks: Int = 0,
+  history: List<Change> = [],
+}
+
+// Returns a draft with only the existing trees.
+pub fn Draft.new(site: Orchard) -> Draft {
+  kinds = site.varieties.size
+  suits = List.filled_by(kinds, donor => List.filled_by(kinds, taker => site.suits(donor, taker)))
+  var draft = Draft {
+    site: Frozen.of(site),
+    near: Frozen.of(Nearby(site)),
+    targets: targets.of(site),
+    needs: List.filled_by(kinds, id => {
+      if site.varieties[id].is_pollen_only { return Need.nothing }
+      if suits.any(takers => takers[id]) { :coverable } else { :hopeless }
+    }),
+    suits,
+    trees: List.filled(site.spots.size, none),
+    counts: List.filled(kinds, 0),
+    donors: List.filled(site.spots.size, 0),
+    row_counts: List.filled(site.rows.size, Map()),
+  }
+
+  for at, spot in site.spots { draft.put(at, spot.existing) }
+  draft
+}
+
+pub fn Draft.is_free(self, at: Size) -> Bool { @site.spots[at].existing is none }
+
+pub fn Draft.is_gap(self, at: Size) -> Bool {
+  @donors[at] == 0 and @trees[at] is some(variety) and @needs[variety] is :coverable
+}
+
+pub fn Draft.score(self) -> Score {
+  var barren = 0, short = 0, extra = 0
+  for variety, count in @counts {
+    target = @targets[variety]
+    if @needs[variety] is :hopeless { barren += max(count - target.total(), 0) }
+    short += max(target.total() - count, 0)
+    extra += max(count - target.limit, 0)
+  }
+
+  Score { gaps: @gaps, barren, short, extra, mixed_rows: @mixed_rows, breaks: @breaks }
+}
+
+// Returns the spots on either side of this one in its row.
+pub fn Draft.sides(self, at: Size) -> [Size?; 2] {
+  row = @site.rows[@site.spots[at].row]
+  [if at > row.first { at - 1 } else { none }, if at + 1 < row.end() { at + 1 } else { none }]
+}
+
+// Plants a tree in a free spot, or empties it.
+pub fn Draft.set(edit self, at: Size, tree: VarietyId?) {
+  require @is_free(at)
+
+  if @trees[at] == tree { return }
+  @history.push(Change { spot: at, was: @trees[at] })
+  @put(at, tree)
+}
+
+// Returns a mark for `undo_to`.
+pub fn Draft.mark(self) -> Size { @history.size }
+
+pub fn Draft.undo_to(edit self, mark: Size) {
+  for change in reverse @history.split_off(mark) { @put(change.spot, change.was) }
+}
+
+// Keeps the changes since the mark if they beat the score `before`, and otherwise undoes them.
+pub fn Draft.keep_if_better(edit self, mark: Size, before: Score) -> Bool {
+  is_better = @score() < before
+  if not is_better { @undo_to(mark) }
+  is_better
+}
+
+fn Draft.put(edit self, at: Size, tree: VarietyId?) {
+  was = @trees[at]
+  if was == tree { return }
+  @breaks += @added_breaks(at, tree)
+  @mixed_rows += @added_mixed_rows(at, tree)
+  edit in_row = @row_counts[@site.spots[at].row]
+  if was is some(variety) {
+    @counts[variety] -= 1
+    in_row.get_or_insert(variety, 0) -= 1
+    if in_row.get(variety) == 0 { _ = in_row.swap_remove(variety) }
+  }
+
+  if tree is some(variety) {
+    @counts[variety] += 1
+    in_row.increment(variety)
+  }
+
+  @gaps -= Int(@is_gap(at))
+  @trees[at] = tree
+  @recount_donors(at, was, tree)
+  @gaps += Int(@is_gap(at))
+}
+
+// Brings the donor counts up to date, at a spot whose tree has changed and all around it.
+fn Draft.recount_donors(edit self, at: Size, was: VarietyId?, tree: VarietyId?) {
+  var own = 0, steps = 50 + @counts.size
+  near = copy @near
+  near.each(at, spot => {
+    steps += 1
+    neighbour = @trees[spot] else return
+    var change = 0
+    if was is some(variety) { change -= Int(@suits[variety][neighbour]) }
+    if tree is some(variety) {
+      change += Int(@suits[variety][neighbour])
+      own += Int(@suits[neighbour][variety])
+    }
+
+    if change != 0 {
+      @gaps -= Int(@is_gap(spot))
+      @donors[spot] += change
+      @gaps += Int(@is_gap(spot))
+    }
+  })
+
+  @donors[at] = own
+  @work += steps
+}
+
+// Returns how the number of breaks would change if this spot held this tree.
+pub fn Draft.added_breaks(self, at: Size, tree: VarietyId?) -> Int {
+  var added = 0
+  for side in @sides(at) {
+    beside = @trees[side else continue]
+    added += Int(beside != tree) - Int(beside != @trees[at])
+  }
+
+  added
+}
+
+// Returns how the number of mixed rows would change if this spot held this tree.
+pub fn Draft.added_mixed_rows(self, at: Size, tree: VarietyId?) -> Int {
+  if @trees[at] == tree { return 0 }
+  in_row = @row_counts[@site.spots[at].row]
+  var kinds = in_row.size
+  if @trees[at] is some(variety) and in_row.get(variety) == 1 { kinds -= 1 }
+  if tree is some(variety) and not in_row.has(variety) { kinds += 1 }
+  Int(kinds > 1) - Int(in_row.size > 1)
+}

@@ -1,0 +1,62 @@
+// Decides how many trees of each variety the layout aims for.
+import ./orchard { Orchard, TreeCount }
+
+pub data Target {
+  existing: Int,
+  to_plant: Int,  // Its share of the free spots, if there's no room for all that's wanted.
+  limit: Int,     // Any tree beyond this many is one that nobody wanted.
+}
+
+pub fn Target.total(self) -> Int { @existing + @to_plant }
+
+pub fn existing_counts(site: Orchard) -> List<Int> {
+  var counts = List.filled(site.varieties.size, 0)
+  for spot in site.spots {
+    if spot.existing is some(variety) { counts[variety] += 1 }
+  }
+
+  counts
+}
+
+pub fn of(site: Orchard) -> List<Target> {
+  existing = existing_counts(site)
+  lacking =
+    List.filled_by(existing.size, id => TreeCount(max(site.varieties[id].wanted - existing[id], 0)))
+  to_plant = share(site.spots.size - existing.sum(), lacking)
+  List.filled_by(existing.size, id => Target {
+    existing: existing[id],
+    to_plant: to_plant[id],
+    limit: existing[id] + lacking[id],
+  })
+}
+
+// Gives each request all that it asks for if there's room, and otherwise its share of the room.
+fn share(room: TreeCount, requests: [TreeCount]) -> List<Int> {
+  var total = 0
+  for request in requests { total += request }
+  if total <= room { return requests.map(request => Int(request)) }
+
+  // Each share is rounded down, and its remainder is carried to the next.
+  var shares = List<Int>(), carry = 0
+  for request in requests {
+    due = room * request + carry
+    shares.push(due / total)
+    carry = due % total
+  }
+
+  shares
+}
+
+expect share(100, [30, 0, 50]) == [30, 0, 50]
+expect share(40, [30, 0, 50]) == [15, 0, 25]
+expect share(0, []).is_empty()
+
+test "shares use the room, and are within one tree of fair" (room: u8, asked: List<u8>) {
+  total = asked.sum(request => Int(request))
+  shares = share(room, asked.map(request => TreeCount(request)))
+  expect shares.sum() == min(room, total)
+  for at, given in shares {
+    expect 0 <= given <= asked[at]
+    if total > room { expect (given * total - Int(room) * asked[at]).abs() < total }
+  }
+}
