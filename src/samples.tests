@@ -96,3 +96,9 @@ pub fn model_uncovered(site: Orchard, trees: [Size?]) -> List<Size> {
       and model_donors(site, trees, at).is_empty()
   })
 }
+
+// Draws the rows with a space between them. A is the first variety, and a dot is an empty spot.
+pub fn picture(site: Orchard, trees: [Size?]) -> Text {
+  marks = trees.map(tree => if tree is some(id) { "{Char(u8(65 + id))}" } else { "." })
+  site.rows.map(row => marks[row.first..row.end()].join("")).join(" ")
+}
