@@ -1,0 +1,101 @@
+// These tests run the real main on a simulated machine.
+import server/scenarios { CommandResult, run_command, write_file }
+
+const dates = """
+  variety,season,first,last
+  Cox,early,2024-04-10,2024-04-20
+  Gala,early,2024-04-15,2024-04-25
+  Cox,late,2021-05-01,2021-05-07
+  Gala,late,2021-05-05,2021-05-15
+  """
+
+fn with_farm(scene: fn()) {
+  scenarios.run(
+    main,
+    autostart: false,
+    files: [
+      ("farm/rows.csv", "row,x,y,spacing,spots\nWest,0,0,3,3\nEast,4,0,3,3\n"),
+      ("farm/varieties.csv", "variety,wanted\nCox,3\nGala,3\n"),
+      ("farm/bloom.csv", dates),
+      ("farm/pollination.csv", "donor,pollinates\nCox,Gala\nGala,Cox\n"),
+    ],
+    scene,
+  )
+}
+
+test "a whole report" with scenarios {
+  with_farm(() => {
+    write_file("farm/existing.csv", "row,spots,variety\nWest,2,Gala\n")
+    expect run_command("farm --reach 4.5") == CommandResult {
+      stdout: """
+        Reach: 4.5 m. Blooms overlap by at least 1 day in each season: early, late.
+        Spots: 5 new, 1 existing, 0 empty.
+        Whole rows: 2 of the 2 planted.
+        Covered: 6 of the 6 that need pollen.
+
+        PLANTING MAP
+        Row   1
+        West  G g G
+        East  C C C
+
+        C  Cox
+        G  Gala
+
+        Capitals are new trees, and small letters are existing ones.
+        * single pollen tree   ! not covered   . empty spot
+
+        Row   Spots  Trees
+        West  1      plant 1 Gala
+              2      keep 1 Gala
+              3      plant 1 Gala
+        East  1-3    plant 3 Cox
+
+        NURSERY ORDER
+        Variety  Order  Existing  Wanted
+        Cox          3         0       3
+        Gala         2         1       3
+        Total        5         1       6
+
+        """,
+    }
+  })
+}
+
+test "a one-way table leaves the donor uncovered, and the exit code says so" with scenarios {
+  with_farm(() => {
+    write_file("farm/pollination.csv", "donor,pollinates\nCox,Gala\n")
+    ran = run_command("farm")
+    expect ran.exit_code == 1
+    expect ran.stdout.contains("WARNING: no pollen reaches 3 trees.\n")
+    expect ran.stdout.contains("C!C!C!\n")
+  })
+}
+
+test "--overlap is held against the worst season" with scenarios {
+  with_farm(() => {
+    expect run_command("farm --overlap 3").exit_code == 0
+    expect run_command("farm --overlap 4").exit_code == 1
+  })
+}
+
+test "bad input prints no plan" with scenarios {
+  with_farm(() => {
+    expect run_command("none") == CommandResult {
+      exit_code: 2,
+      stderr: "orchard: \"none/rows.csv\": no such file or folder\n",
+    }
+
+    expect run_command("farm --reach 0").exit_code == 2
+    expect run_command("farm --overlap 0").exit_code == 2
+
+    write_file("farm/existing.csv", "row,spots,variety\nWest,4,Gala\n")
+    expect run_command("farm") == CommandResult {
+      exit_code: 2,
+      stderr: "orchard: existing.csv, line 2: the row \"West\" only has spots 1 to 3\n",
+    }
+
+    // Trees that can't be read mustn't be taken for no trees.
+    write_file("farm/existing.csv", [u8(0xff)])
+    expect run_command("farm").exit_code == 2
+  })
+}

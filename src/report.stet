@@ -1,0 +1,89 @@
+// Words a plan for the grower.
+import unicode
+import ./input { Metres }
+import ./plan { Plan }
+import ./planting_map
+import ./targets
+
+pub fn metres(centimetres: Int) -> Text {
+  "{Metres.units(centimetres).text().without_trailing_zeros()} m"
+}
+
+fn trees(count: Int) -> Text { count.with_noun("tree", "trees") }
+
+fn uncovered_count(made: Plan) -> Int { made.standings.count(standing => standing is :uncovered) }
+
+fn empty_count(made: Plan) -> Int { made.cells.count(cell => cell is :empty) }
+
+// Returns how many of each variety are missing from the wanted count. It's negative for extra ones.
+fn shortfalls(made: Plan) -> List<Int> {
+  aims = targets.of(made.site)
+  List.filled_by(aims.size, id => aims[id].limit - aims[id].existing - made.order[id])
+}
+
+fn short_count(made: Plan) -> Int { shortfalls(made).sum(amount => max(amount, 0)) }
+
+// Says whether lack of pollen spoils the plan, because a tree has none or was left out for want of
+// it.
+pub fn lacks_pollen(made: Plan) -> Bool {
+  claim if made.standings.any(standing => standing is :uncovered) { result }
+
+  uncovered_count(made) > 0 or (short_count(made) > 0 and empty_count(made) > 0)
+}
+
+fn summary(made: Plan) -> Text {
+  site = made.site
+  planted = made.cells.size - empty_count(made)
+  kinds = site.rows.map(
+    row => Set.of(made.cells[row.first..row.end()].filter_map(cell => cell.variety())).size
+  )
+  covered = made.standings.count(standing => standing is :covered(_))
+  exempt = made.standings.count(standing => standing is :needs_no_pollen)
+  var text = """
+    Reach: {metres(site.reach)}. Blooms overlap by at least {site.min_overlap.with_noun("day", "days")} in each season: {site.seasons.join(", ")}.
+    Spots: {made.order.sum()} new, {planted - made.order.sum()} existing, {empty_count(made)} empty.
+    Whole rows: {kinds.count(count => count == 1)} of the {kinds.count(count => count > 0)} planted.
+    Covered: {covered} of the {planted - exempt} that need pollen.
+
+    """
+  if uncovered_count(made) > 0 {
+    text.add("WARNING: no pollen reaches {trees(uncovered_count(made))}.\n")
+  }
+
+  if short_count(made) > 0 and empty_count(made) > 0 {
+    text.add(
+      "WARNING: the plan is {trees(short_count(made))} short, as no way was found to get pollen to the empty spots.\n"
+    )
+  }
+
+  text
+}
+
+fn nursery_order(made: Plan) -> Text {
+  existing = targets.existing_counts(made.site)
+  missing = shortfalls(made)
+  var lines: List<List<Text>> = [["Variety", "Order", "Existing", "Wanted", ""]]
+  for id, variety in made.site.varieties {
+    note = if missing[id] > 0 {
+      "{missing[id]} short"
+    } else if missing[id] < 0 {
+      "{-missing[id]} extra, for pollen"
+    } else {
+      ""
+    }
+
+    lines.push([variety.name, "{made.order[id]}", "{existing[id]}", "{variety.wanted}", note])
+  }
+
+  wanted = made.site.varieties.sum(variety => Int(variety.wanted))
+  lines.push(["Total", "{made.order.sum()}", "{existing.sum()}", "{wanted}", ""])
+  unicode.format_table(lines, [:left, :right, :right, :right, :left])
+}
+
+pub fn text(made: Plan) -> Text {
+  [
+    summary(made),
+    "PLANTING MAP\n{planting_map.text(made)}",
+    "NURSERY ORDER\n{nursery_order(made)}",
+  ].join("\n")
+}
