@@ -1,9 +1,9 @@
-// orchard FOLDER [--reach METRES] [--overlap DAYS]
+// orchard FOLDER [--reach METRES] [--overlap DAYS] [--weakest N]
 import cli
 import io
 import system
 import ./input { Distance, Sheets }
-import ./orchard { Days }
+import ./orchard { Days, TreeCount }
 import ./planner
 import ./report
 import ./sheet { Sheet }
@@ -23,12 +23,16 @@ const exit_output_lost: u8 = 3
 //   existing.csv     row,spots,variety (only if there are trees already)
 data Options {
   folder: cli.File,
-  reach: Distance = 15,  // how far a donor may be from a tree
-  overlap: Days = 1,     // how long two blooms must overlap in each season
+  reach: Distance = 15,     // how far a donor may be from a tree
+  overlap: Days = 1,        // how long two blooms must overlap in each season
+  weakest: TreeCount = 10,  // how many of the weakest covered trees to list
 }
 
 Options is cli.Cli {
-  folder as "FOLDER", reach as "--reach METRES", overlap as "--overlap DAYS"
+  folder as "FOLDER",
+  reach as "--reach METRES",
+  overlap as "--overlap DAYS",
+  weakest as "--weakest N"
 }
 
 fn read_sheet(folder: Path, which: Sheet) -> Text { io.read_text("{folder}/{which.file_name}") }
@@ -55,7 +59,7 @@ fn main() -> u8 {
   }
 
   made = planner.lay_out(site)
-  io.with_stdout(add => add(report.text(made))) catch e {
+  io.with_stdout(add => add(report.text(made, options.weakest))) catch e {
     return complain(exit_output_lost, "the output is incomplete: {e}")
   }
 

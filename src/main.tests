@@ -26,7 +26,7 @@ fn with_farm(scene: fn()) {
 test "a whole report" with scenarios {
   with_farm(() => {
     write_file("farm/existing.csv", "row,spots,variety\nWest,2,Gala\n")
-    expect run_command("farm --reach 4.5") == CommandResult {
+    expect run_command("farm --reach 4.5 --weakest 2") == CommandResult {
       stdout: """
         Reach: 4.5 m. Blooms overlap by at least 1 day in each season: early, late.
         Spots: 5 new, 1 existing, 0 empty.
@@ -55,6 +55,12 @@ test "a whole report" with scenarios {
         Cox          3         0       3
         Gala         2         1       3
         Total        5         1       6
+
+        WEAKEST SPOTS
+        Covered, with the least to spare:
+        Row   Spot  Variety  Donors  Overlap  Nearest
+        West     1  Gala          1   3 days   4.00 m  Cox, row East, spot 1
+        West     2  Gala          1   3 days   4.00 m  Cox, row East, spot 2
 
         """,
     }

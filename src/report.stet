@@ -4,8 +4,9 @@ import ./input { Metres }
 import ./plan { Plan }
 import ./planting_map
 import ./targets
+import ./weakest
 
-pub fn metres(centimetres: Int) -> Text {
+fn metres(centimetres: Int) -> Text {
   "{Metres.units(centimetres).text().without_trailing_zeros()} m"
 }
 
@@ -80,10 +81,11 @@ fn nursery_order(made: Plan) -> Text {
   unicode.format_table(lines, [:left, :right, :right, :right, :left])
 }
 
-pub fn text(made: Plan) -> Text {
+pub fn text(made: Plan, weakest_count: Size) -> Text {
   [
     summary(made),
     "PLANTING MAP\n{planting_map.text(made)}",
     "NURSERY ORDER\n{nursery_order(made)}",
+    "WEAKEST SPOTS\n{weakest.text(made, weakest_count)}",
   ].join("\n")
 }
