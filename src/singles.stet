@@ -1,0 +1,69 @@
+// The second stage of a layout: putting in single pollen trees where whole rows left gaps.
+import random
+import ./draft { Draft, Score }
+import ./orchard { VarietyId }
+
+// In a dense orchard, a sample of the spots around a gap does nearly as well as all of them.
+const max_candidates = 150
+
+// A pollen tree may need a donor of its own, and so may that one.
+const max_chain = 3
+
+// Whether a pollen tree would get pollen itself. They are tried in this order.
+type Prospect = provided_for | needs_a_donor | never_covered
+
+data Candidate { spot: Size, variety: VarietyId }
+
+fn candidates(layout: Draft, gap: Size, edit rng: random.Rng) -> List<Candidate> {
+  receiver = layout.trees[gap] else panic("a gap is a tree")
+  spots = layout.near.list(gap).filter(spot => layout.is_free(spot))
+  var found = List<Candidate>()
+  for variety, takers in layout.suits {
+    if takers[receiver] { found.extend(spots.map(spot => Candidate { spot, variety })) }
+  }
+
+  rng.sample(found, min(found.size, max_candidates))
+}
+
+fn prospect_of(layout: Draft, planted: Candidate) -> Prospect {
+  if layout.needs[planted.variety] is :hopeless { return :never_covered }
+  if layout.is_gap(planted.spot) { :needs_a_donor } else { :provided_for }
+}
+
+// Plants the pollen tree that does most good around a gap, if any makes the layout better.
+fn close(edit layout: Draft, gap: Size, chain: Int, edit rng: random.Rng) {
+  before = layout.score()
+  mark = layout.mark()
+  var best = List<(Score, Candidate)?>.filled(Prospect.all.size, none)
+  for candidate in candidates(layout, gap, edit rng) {
+    layout.set(candidate.spot, candidate.variety)
+    score = layout.score()
+    edit rival = best[Int(prospect_of(layout, candidate))]
+    if rival is not some((to_beat, _)) or score < to_beat { rival = (score, candidate) }
+    layout.undo_to(mark)
+  }
+
+  for (_, chosen) in best.filter_map(entry => entry) {
+    layout.set(chosen.spot, chosen.variety)
+    if layout.is_gap(chosen.spot) and chain > 1 {
+      close(edit layout, chosen.spot, chain - 1, edit rng)
+    }
+
+    if layout.keep_if_better(mark, before) { return }
+  }
+}
+
+// Works across the orchard, so that each pollen tree takes up where the last one's reach ends.
+pub fn close_gaps(edit layout: Draft, edit rng: random.Rng) {
+  rows = layout.site.rows.sorted_by(row => (row.x, row.y))
+  loop {
+    before = layout.score().gaps
+    for row in rows {
+      for at in row.first..row.end() {
+        if layout.is_gap(at) { close(edit layout, at, max_chain, edit rng) }
+      }
+    }
+
+    if layout.score().gaps == before or layout.score().gaps == 0 { return }
+  }
+}
