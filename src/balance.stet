@@ -1,0 +1,116 @@
+// The third stage of a layout: taking out trees that would be wasted, and bringing the counts back
+// to their targets after pollen trees have displaced some.
+import ./draft { Draft }
+import ./orchard { VarietyId }
+
+// A change is at its untidiest when it mixes a whole row and makes two breaks in it.
+const max_untidiness = 4
+
+fn untidiness(layout: Draft, at: Size, tree: VarietyId?) -> Int {
+  2 * layout.added_mixed_rows(at, tree) + layout.added_breaks(at, tree)
+}
+
+fn is_unwanted(layout: Draft, at: Size) -> Bool {
+  layout.is_free(at)
+    and layout.trees[at] is some(variety)
+    and layout.counts[variety] > layout.targets[variety].limit
+}
+
+// Says whether putting this in a spot would bring the counts closer to their targets.
+fn helps_counts(layout: Draft, at: Size, tree: VarietyId?) -> Bool {
+  variety = tree else return is_unwanted(layout, at)
+  is_spare = layout.trees[at] is not some(was) or layout.counts[was] > layout.targets[was].total()
+  layout.is_free(at) and is_spare and layout.counts[variety] < layout.targets[variety].total()
+}
+
+// Makes the change if it helps the counts, and leaves no more gaps than before.
+fn try_change(edit layout: Draft, at: Size, tree: VarietyId?) -> Bool {
+  if not helps_counts(layout, at, tree) { return false }
+  before = layout.score()
+  mark = layout.mark()
+  layout.set(at, tree)
+  layout.keep_if_better(mark, before)
+}
+
+// Changes this spot, and then as many on each side of it as will follow, to keep the trees in runs.
+fn grow_run(edit layout: Draft, start: Size, tree: VarietyId?) {
+  if not try_change(edit layout, start, tree) { return }
+  for side in 0..2 {
+    var at = start
+    while layout.sides(at)[side] is some(next) and try_change(edit layout, next, tree) { at = next }
+  }
+}
+
+// Returns the varieties that are below their targets.
+fn short_varieties(layout: Draft) -> List<VarietyId> {
+  List
+    .filled_by(layout.counts.size, id => VarietyId(id))
+    .filter(id => layout.counts[id] < layout.targets[id].total())
+}
+
+// Replaces spare trees and empty spots with the varieties that are short, tidiest changes first.
+fn restore_counts(edit layout: Draft) {
+  for allowed in 0..=max_untidiness {
+    options = short_varieties(layout).map(variety => some(variety)) + [none]
+    for at in 0..layout.trees.size {
+      for tree in options {
+        if helps_counts(layout, at, tree) and untidiness(layout, at, tree) <= allowed {
+          grow_run(edit layout, at, tree)
+        }
+      }
+    }
+  }
+}
+
+// Takes out a new tree if the layout is better without it. Unwanted trees that were only there to
+// pollinate one another go together.
+fn try_removing(edit layout: Draft, start: Size) {
+  before = layout.score()
+  mark = layout.mark()
+  layout.set(start, none)
+  if layout.score() < before { return }
+
+  var emptied: List<Size> = [start]
+  while emptied.pop() is some(at) {
+    for spot in layout.near.list(at) {
+      if layout.is_gap(spot) and is_unwanted(layout, spot) {
+        layout.set(spot, none)
+        emptied.push(spot)
+      }
+    }
+  }
+
+  _ = layout.keep_if_better(mark, before)
+}
+
+fn remove_where(edit layout: Draft, is_suspect: fn(Draft, Size) -> Bool) {
+  for at in 0..layout.trees.size {
+    if layout.is_free(at) and is_suspect(layout, at) { try_removing(edit layout, at) }
+  }
+}
+
+// Afterward, no new tree that has no pollen or that nobody wanted can be taken out without harm.
+pub fn settle(edit layout: Draft) {
+  loop {
+    before = layout.score()
+    remove_where(edit layout, (current, at) => current.is_gap(at))
+    restore_counts(edit layout)
+    remove_where(edit layout, is_unwanted)
+    if layout.score() == before { return }
+  }
+}
+
+// Plants the missing trees in empty spots, with or without pollen, for `singles` to provide for.
+pub fn plant_missing(edit layout: Draft) {
+  for allowed in 0..=max_untidiness {
+    for variety in short_varieties(layout) {
+      for at in 0..layout.trees.size {
+        if layout.trees[at] is none
+            and helps_counts(layout, at, variety)
+            and untidiness(layout, at, variety) <= allowed {
+          layout.set(at, variety)
+        }
+      }
+    }
+  }
+}

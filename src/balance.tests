@@ -1,0 +1,49 @@
+import ./orchard { Orchard }
+import ./samples { block, picture, variety }
+
+fn drawn(site: Orchard, marks: Str) -> Draft {
+  var layout = Draft(site)
+  for at, mark in marks.replace(" ", "").bytes {
+    if mark != '.' { layout.set(at, mark - 'A') }
+  }
+
+  layout
+}
+
+fn settled(site: Orchard, marks: Str) -> Text {
+  var layout = drawn(site, marks)
+  settle(edit layout)
+  picture(site, layout.trees)
+}
+
+test "a displaced tree takes the place of a spare one at the end of a row" {
+  site = block([5, 5], 20, [variety("A", 5, [1]), variety("B", 5, [0])])
+  expect settled(site, "BBBBB AAABB") == "BBBBB AAAAA"
+}
+
+test "a displaced tree goes in an empty spot that has pollen" {
+  site = block([7], 6, [variety("A", 5, [1]), variety("B", 0, [0])])
+  expect settled(site, "AABAA..") == "AABAAA."
+}
+
+test "an unwanted tree stays only while it's needed" {
+  site = block([6], 6, [variety("A", 4, [1]), variety("B", 0, [0])])
+  expect settled(site, "BAABAA") == ".AABAA"
+}
+
+test "unwanted trees that only pollinate each other are both taken out" {
+  site = block([3], 2, [variety("A", 0, [1]), variety("B", 0, [0])])
+  expect settled(site, "AB.") == "..."
+}
+
+test "a tree that no pollen reaches is moved to where some does" {
+  site = block([5], 2, [variety("A", 2, [1]), variety("B", 1, [0])])
+  expect settled(site, ".BA.A") == "ABA.."
+}
+
+test "missing trees continue their own run" {
+  site = block([2, 4], 2, [variety("A", 3, [1]), variety("B", 0, [0])])
+  var layout = drawn(site, ".. A...")
+  plant_missing(edit layout)
+  expect picture(site, layout.trees) == ".. AAA."
+}

@@ -1,0 +1,29 @@
+import ./samples { block, variety }
+
+fn trees_of(made: Plan) -> List<Size?> { made.cells.map(cell => cell.variety()) }
+
+test "with room to spare, pollen trees don't cost any wanted ones" {
+  made =
+    lay_out(block([20], 4, [variety("A", 12, []), variety("Crab", 0, [0], is_pollen_only: true)]))
+  expect made.order == [12, 3]
+}
+
+test "trees aren't ordered for spots that no pollen can reach" {
+  expect lay_out(block([4], 1, [variety("A", 2, [1]), variety("B", 2, [0])])).order == [0, 0]
+}
+
+test "the model agrees on which trees are uncovered, and each extra tree is needed" (seed: u32) {
+  site = samples.awkward(seed)
+  made = lay_out(site)
+  trees = trees_of(made)
+  uncovered = samples.model_uncovered(site, trees)
+  for at, cell in made.cells {
+    expect (made.standings[at] is :uncovered) == uncovered.has(at)
+    :new(id) = cell else continue
+    if trees.count(tree => tree == id) <= site.varieties[id].wanted { continue }
+
+    var without = copy trees
+    without[at] = none
+    expect samples.model_uncovered(site, without).any(spot => not uncovered.has(spot))
+  }
+}
