@@ -1,14 +1,5 @@
 import ./orchard { Orchard }
-import ./samples { block, picture, variety }
-
-fn drawn(site: Orchard, marks: Str) -> Draft {
-  var layout = Draft(site)
-  for at, mark in marks.replace(" ", "").bytes {
-    if mark != '.' { layout.set(at, mark - 'A') }
-  }
-
-  layout
-}
+import ./samples { block, drawn, picture, variety }
 
 fn settled(site: Orchard, marks: Str) -> Text {
   var layout = drawn(site, marks)

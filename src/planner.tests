@@ -1,6 +1,11 @@
-import ./samples { block, variety }
+import ./samples { block, picture, variety }
 
 fn trees_of(made: Plan) -> List<Size?> { made.cells.map(cell => cell.variety()) }
+
+test "a scarce variety is spread out as pollen trees, so that none is extra" {
+  made = lay_out(block([20], 4, [variety("A", 16, [1]), variety("B", 4, [0])]))
+  expect picture(made.site, trees_of(made)) == "AABAAAABAAAABAAAABAA"
+}
 
 test "with room to spare, pollen trees don't cost any wanted ones" {
   made =

@@ -1,5 +1,6 @@
 // Orchards for tests, and a slow model of the pollination rule, written from the spec.
 import random
+import ./draft { Draft }
 import ./orchard { Bloom, Length, Orchard, Variety }
 
 // A variety that flowers with every other one from here.
@@ -101,4 +102,14 @@ pub fn model_uncovered(site: Orchard, trees: [Size?]) -> List<Size> {
 pub fn picture(site: Orchard, trees: [Size?]) -> Text {
   marks = trees.map(tree => if tree is some(id) { "{Char(u8(65 + id))}" } else { "." })
   site.rows.map(row => marks[row.first..row.end()].join("")).join(" ")
+}
+
+// Makes a draft from such a picture.
+pub fn drawn(site: Orchard, marks: Str) -> Draft {
+  var layout = Draft(site)
+  for at, mark in marks.replace(" ", "").bytes {
+    if mark != '.' { layout.set(at, mark - 'A') }
+  }
+
+  layout
 }

@@ -1,0 +1,65 @@
+// Makes do with fewer pollen trees. It shifts them about at random without uncovering anything,
+// and takes out each one that the others have made unnecessary.
+import random
+import ./draft { Draft }
+import ./orchard { VarietyId }
+
+const passes = 300
+
+// Returns what's beside a new tree in its row, where that isn't its own variety.
+fn unlike_sides(layout: Draft, at: Size) -> List<VarietyId?> {
+  if not layout.is_free(at) or layout.trees[at] is none { return [] }
+  layout.sides(at)
+    .filter_map(side => side)
+    .map(side => layout.trees[side])
+    .filter(beside => beside != layout.trees[at])
+}
+
+// Picks a spot within reach, and favours the closer ones, where a pollen tree can do the same job.
+fn pick_nearby(layout: Draft, at: Size, edit rng: random.Rng) -> Size? {
+  spots = layout.near.list(at)
+  rng.sample(spots, min(spots.size, rng.between(1, 12)))
+    .min_by(spot => orchard.squared_distance(layout.site.spots[at], layout.site.spots[spot]))
+}
+
+// Tries to do without the tree at `at`, or else to move it. Returns where it is afterward.
+fn shift(edit layout: Draft, at: Size, may_mix_rows: Bool, edit rng: random.Rng) -> Size {
+  unlike = unlike_sides(layout, at)
+  filler = rng.choice(unlike) else return at
+  is_single = unlike.size == layout.sides(at).count(side => side is not none)
+  tree = if rng.chance(0.8) { layout.trees[at] } else { rng.below(layout.counts.size) }
+
+  before = layout.score()
+  mark = layout.mark()
+  layout.set(at, filler)
+  if layout.score() < before { return at }
+
+  if pick_nearby(layout, at, edit rng) is some(to) and layout.is_free(to) {
+    layout.set(to, tree)
+
+    // A single tree makes one break at the end of a row and two elsewhere, which would trap it.
+    var after = layout.score()
+    if is_single { after.breaks = before.breaks }
+    if is_single and may_mix_rows { after.mixed_rows = before.mixed_rows }
+    if after <= before { return to }
+  }
+
+  layout.undo_to(mark)
+  at
+}
+
+pub fn thin(edit layout: Draft, max_work: Int, edit rng: random.Rng) {
+  var movable = List
+    .filled_by(layout.trees.size, at => Size(at))
+    .filter(at => not unlike_sides(layout, at).is_empty())
+  start = layout.work
+  for pass in 0..passes {
+    spent = layout.work - start
+    if spent > max_work { return }
+
+    // Trees roam while that may save one, and later gather in as few rows as they can.
+    is_early = pass < passes * 2 / 3 and spent < max_work * 2 / 3
+    may_mix_rows = is_early and layout.score().extra > 0
+    for edit at in movable { at = shift(edit layout, at, may_mix_rows, edit rng) }
+  }
+}
