@@ -7,8 +7,9 @@
   ordered. The other reading would order more trees than the grower may have meant.
 - **Can a tree be its own donor?** The program says no. A variety that's listed as pollinating itself
   still needs a second tree within reach.
-- **Which comes first, the wanted counts or whole rows?** The counts. A row is split before a tree
-  that nobody wanted is ordered.
+- **Which comes first, the wanted counts or whole rows?** Mostly the counts: a row is split to meet
+  them. But between two layouts, one more mixed row weighs as much as one wanted tree giving way to
+  a pollen tree.
 
 ## Rules that must always hold
 1. A tree is called covered only if one other tree is compatible with it, is within reach, and blooms

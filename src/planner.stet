@@ -10,6 +10,10 @@ import ./thinning
 
 // The search is bounded by steps and not by the clock, so that it's repeatable.
 const max_stage_work = 500_000_000
+const max_retry_work = 500_000_000
+
+// How many gaps a mixed row is worth depends on the orchard, so the attempts take turns with these.
+const mixed_row_costs = [2, 10, 0, 50]
 
 fn provide_pollen(edit layout: Draft, edit rng: random.Rng) {
   singles.close_gaps(edit layout, edit rng)
@@ -30,11 +34,33 @@ fn mend(edit layout: Draft, edit rng: random.Rng) {
   }
 }
 
-pub fn lay_out(site: Orchard) -> Plan {
+fn attempt(take layout: Draft, number: Int) -> Draft {
+  var rng = random.new(number)
+  mixed_row_cost = mixed_row_costs[number % mixed_row_costs.size]
+  rows.assign(edit layout, mixed_row_cost, max_stage_work, edit rng)
+  mend(edit layout, edit rng)
+  layout
+}
+
+// Pollen comes first. After that, a mixed row weighs as much as one wanted tree giving way to a
+// pollen tree, so that several rows aren't broken up to save a tree.
+fn faults(layout: Draft) -> (Int, Int, Int) {
+  score = layout.score()
+  (score.gaps, score.barren, score.short + score.extra + 2 * score.mixed_rows)
+}
+
+// Returns the best of several attempts. A large orchard gets fewer of them.
+pub fn lay_out(site: Orchard, attempts: Int = 40) -> Plan {
   claim identical(result.site, site)
 
-  var layout = Draft(site), rng = random.new(0)
-  rows.assign(edit layout, 2, max_stage_work, edit rng)
-  mend(edit layout, edit rng)
-  Plan(site, layout.trees)
+  blank = Draft(site)
+  var best = attempt(blank, 0), work = best.work
+  for number in 1..attempts {
+    if work > max_retry_work or faults(best) == (0, 0, 0) { break }
+    layout = attempt(blank, number)
+    work += layout.work
+    if (faults(layout), layout.score()) < (faults(best), best.score()) { best = layout }
+  }
+
+  Plan(site, best.trees)
 }

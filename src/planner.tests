@@ -19,7 +19,7 @@ test "trees aren't ordered for spots that no pollen can reach" {
 
 test "the model agrees on which trees are uncovered, and each extra tree is needed" (seed: u32) {
   site = samples.awkward(seed)
-  made = lay_out(site)
+  made = lay_out(site, attempts: 2)
   trees = trees_of(made)
   uncovered = samples.model_uncovered(site, trees)
   for at, cell in made.cells {
@@ -31,4 +31,20 @@ test "the model agrees on which trees are uncovered, and each extra tree is need
     without[at] = none
     expect samples.model_uncovered(site, without).any(spot => not uncovered.has(spot))
   }
+}
+
+test "more attempts never make a layout worse for pollen" (seed: u32) {
+  site = samples.awkward(seed)
+  first = attempt(Draft(site), 0).score().gaps
+  var kept = Draft(site)
+  for at, cell in lay_out(site, attempts: 3).cells {
+    if cell is :new(id) { kept.set(at, id) }
+  }
+
+  expect kept.score().gaps <= first
+}
+
+test "the same orchard gets the same plan" {
+  site = samples.awkward(7)
+  expect lay_out(site).cells == lay_out(site).cells
 }
