@@ -100,6 +100,29 @@ pub fn settle(edit layout: Draft) {
   }
 }
 
+// Tries to save each unwanted pollen tree, by moving the trees that depend on it to empty spots
+// that other donors reach.
+pub fn regroup(edit layout: Draft, max_work: Int) {
+  if not layout.trees.has(none) { return }
+  start = layout.work
+  var scanning_work = 0
+  for at in 0..layout.trees.size {
+    if layout.work - start + scanning_work > max_work { return }
+    if not is_unwanted(layout, at) { continue }
+
+    before = layout.score()
+    mark = layout.mark()
+    layout.set(at, none)
+    for spot in layout.near.list(at) {
+      if layout.is_free(spot) and layout.is_gap(spot) { layout.set(spot, none) }
+    }
+
+    restore_counts(edit layout)
+    scanning_work += 20 * layout.trees.size
+    _ = layout.keep_if_better(mark, before)
+  }
+}
+
 // Plants the missing trees in empty spots, with or without pollen, for `singles` to provide for.
 pub fn plant_missing(edit layout: Draft) {
   for allowed in 0..=max_untidiness {

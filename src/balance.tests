@@ -38,3 +38,11 @@ test "missing trees continue their own run" {
   plant_missing(edit layout)
   expect picture(site, layout.trees) == ".. AAA."
 }
+
+test "trees move next to an existing donor, to save buying another" {
+  var site = block([8], 4, [variety("A", 2, []), variety("B", 1, [0], is_pollen_only: true)])
+  site.spots[7].existing = 1
+  var layout = drawn(site, "AAB.....")
+  regroup(edit layout, 1_000_000)
+  expect picture(site, layout.trees) == ".....AAB"
+}

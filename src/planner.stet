@@ -19,6 +19,8 @@ fn provide_pollen(edit layout: Draft, edit rng: random.Rng) {
   singles.close_gaps(edit layout, edit rng)
   thinning.thin(edit layout, max_stage_work, edit rng)
   balance.settle(edit layout)
+  balance.regroup(edit layout, max_stage_work)
+  balance.settle(edit layout)
 }
 
 // Closes the gaps that whole rows left. That displaces some wanted trees, so while there's room,
