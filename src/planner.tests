@@ -48,3 +48,14 @@ test "the same orchard gets the same plan" {
   site = samples.awkward(7)
   expect lay_out(site).cells == lay_out(site).cells
 }
+
+test "a solid block keeps most of its rows whole" {
+  crab = variety("Crab", 0, [0], is_pollen_only: true)
+  made = lay_out(block(List.filled(15, 30), 10, [variety("A", 450, []), crab]), attempts: 2)
+  pictures = picture(made.site, trees_of(made)).split(' ').list()
+  expect samples.model_uncovered(made.site, trees_of(made)).is_empty()
+
+  // A crab reaches 5 rows. In the outer two it reaches 7 spots, so 3 rows of 5 would do.
+  expect pictures.count(row => row.contains("B")) <= 4
+  expect made.order[1] <= 16
+}

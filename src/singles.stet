@@ -30,16 +30,25 @@ fn prospect_of(layout: Draft, planted: Candidate) -> Prospect {
   if layout.is_gap(planted.spot) { :needs_a_donor } else { :provided_for }
 }
 
+// Lower is better. A tree that would mix a whole row has to close four times as many gaps as one
+// that wouldn't. Pollen trees then line up in a few rows, which also takes fewer of them.
+type Rank = (Int, Score)
+
+fn rank(before: Score, after: Score) -> Rank {
+  weight = if after.mixed_rows > before.mixed_rows { 1 } else { 4 }
+  ((after.gaps - before.gaps) * weight, after)
+}
+
 // Plants the pollen tree that does most good around a gap, if any makes the layout better.
 fn close(edit layout: Draft, gap: Size, chain: Int, edit rng: random.Rng) {
   before = layout.score()
   mark = layout.mark()
-  var best = List<(Score, Candidate)?>.filled(Prospect.all.size, none)
+  var best = List<(Rank, Candidate)?>.filled(Prospect.all.size, none)
   for candidate in candidates(layout, gap, edit rng) {
     layout.set(candidate.spot, candidate.variety)
-    score = layout.score()
+    ranking = rank(before, layout.score())
     edit rival = best[Int(prospect_of(layout, candidate))]
-    if rival is not some((to_beat, _)) or score < to_beat { rival = (score, candidate) }
+    if rival is not some((to_beat, _)) or ranking < to_beat { rival = (ranking, candidate) }
     layout.undo_to(mark)
   }
 

@@ -23,7 +23,7 @@ fn pick_nearby(layout: Draft, at: Size, edit rng: random.Rng) -> Size? {
 }
 
 // Tries to do without the tree at `at`, or else to move it. Returns where it is afterward.
-fn shift(edit layout: Draft, at: Size, may_mix_rows: Bool, edit rng: random.Rng) -> Size {
+fn shift(edit layout: Draft, at: Size, edit rng: random.Rng) -> Size {
   unlike = unlike_sides(layout, at)
   filler = rng.choice(unlike) else return at
   is_single = unlike.size == layout.sides(at).count(side => side is not none)
@@ -40,7 +40,6 @@ fn shift(edit layout: Draft, at: Size, may_mix_rows: Bool, edit rng: random.Rng)
     // A single tree makes one break at the end of a row and two elsewhere, which would trap it.
     var after = layout.score()
     if is_single { after.breaks = before.breaks }
-    if is_single and may_mix_rows { after.mixed_rows = before.mixed_rows }
     if after <= before { return to }
   }
 
@@ -53,13 +52,8 @@ pub fn thin(edit layout: Draft, max_work: Int, edit rng: random.Rng) {
     .filled_by(layout.trees.size, at => Size(at))
     .filter(at => not unlike_sides(layout, at).is_empty())
   start = layout.work
-  for pass in 0..passes {
-    spent = layout.work - start
-    if spent > max_work { return }
-
-    // Trees roam while that may save one, and later gather in as few rows as they can.
-    is_early = pass < passes * 2 / 3 and spent < max_work * 2 / 3
-    may_mix_rows = is_early and layout.score().extra > 0
-    for edit at in movable { at = shift(edit layout, at, may_mix_rows, edit rng) }
+  for _ in 0..passes {
+    if layout.work - start > max_work { return }
+    for edit at in movable { at = shift(edit layout, at, edit rng) }
   }
 }
