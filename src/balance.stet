@@ -25,11 +25,7 @@ fn helps_counts(layout: Draft, at: Size, tree: VarietyId?) -> Bool {
 
 // Makes the change if it helps the counts, and leaves no more gaps than before.
 fn try_change(edit layout: Draft, at: Size, tree: VarietyId?) -> Bool {
-  if not helps_counts(layout, at, tree) { return false }
-  before = layout.score()
-  mark = layout.mark()
-  layout.set(at, tree)
-  layout.keep_if_better(mark, before)
+  helps_counts(layout, at, tree) and layout.set_if_better(at, tree)
 }
 
 // Changes this spot, and then as many on each side of it as will follow, to keep the trees in runs.
@@ -58,6 +54,16 @@ fn restore_counts(edit layout: Draft) {
           grow_run(edit layout, at, tree)
         }
       }
+    }
+  }
+}
+
+// Where room is shared out, a spot that one variety can't use goes to another that's wanted.
+fn use_empty_spots(edit layout: Draft) {
+  for variety in 0..layout.counts.size {
+    for at in 0..layout.trees.size {
+      if layout.counts[variety] >= layout.targets[variety].limit { break }
+      if layout.trees[at] is none { _ = layout.set_if_better(at, variety) }
     }
   }
 }
@@ -96,6 +102,7 @@ pub fn settle(edit layout: Draft) {
     remove_where(edit layout, (current, at) => current.is_gap(at))
     restore_counts(edit layout)
     remove_where(edit layout, is_unwanted)
+    if layout.score() == before { use_empty_spots(edit layout) }
     if layout.score() == before { return }
   }
 }

@@ -46,3 +46,10 @@ test "trees move next to an existing donor, to save buying another" {
   regroup(edit layout, 1_000_000)
   expect picture(site, layout.trees) == ".....AAB"
 }
+
+test "when room is shared out, a spot that one variety can't use goes to another" {
+  crab = variety("Crab", 0, [0], is_pollen_only: true)
+  var site = block([3], 2, [variety("A", 10, []), variety("B", 10, [1]), crab])
+  site.spots[1].existing = 2
+  expect settled(site, "A.B") == "ACA"
+}

@@ -6,10 +6,11 @@ import ./targets { Target }
 
 // Lower is better, and an earlier field outweighs all of the later ones.
 pub data Score {
-  gaps: Int,    // Trees that have no donor, though some variety would suit them.
-  barren: Int,  // Trees beyond the target, of varieties that nothing can pollinate.
-  short: Int,   // Trees that are missing from the targets.
-  extra: Int,   // Trees that nobody wanted.
+  gaps: Int,       // Trees that have no donor, though some variety would suit them.
+  barren: Int,     // Trees beyond the target, of varieties that nothing can pollinate.
+  short: Int,      // Trees that are missing from the targets.
+  extra: Int,      // Trees that nobody wanted.
+  unplanted: Int,  // Wanted trees that are missing, including those that there's no room for.
   mixed_rows: Int,
   breaks: Int,  // Places along a row where one spot differs from the next.
 }
@@ -69,15 +70,16 @@ pub fn Draft.is_gap(self, at: Size) -> Bool {
 }
 
 pub fn Draft.score(self) -> Score {
-  var barren = 0, short = 0, extra = 0
+  var barren = 0, short = 0, extra = 0, unplanted = 0
   for variety, count in @counts {
     target = @targets[variety]
     if @needs[variety] is :hopeless { barren += max(count - target.total(), 0) }
     short += max(target.total() - count, 0)
     extra += max(count - target.limit, 0)
+    unplanted += max(target.limit - count, 0)
   }
 
-  Score { gaps: @gaps, barren, short, extra, mixed_rows: @mixed_rows, breaks: @breaks }
+  Score { gaps: @gaps, barren, short, extra, unplanted, mixed_rows: @mixed_rows, breaks: @breaks }
 }
 
 // Returns the spots on either side of this one in its row.
@@ -107,6 +109,13 @@ pub fn Draft.keep_if_better(edit self, mark: Size, before: Score) -> Bool {
   is_better = @score() < before
   if not is_better { @undo_to(mark) }
   is_better
+}
+
+pub fn Draft.set_if_better(edit self, at: Size, tree: VarietyId?) -> Bool {
+  before = @score()
+  mark = @mark()
+  @set(at, tree)
+  @keep_if_better(mark, before)
 }
 
 fn Draft.put(edit self, at: Size, tree: VarietyId?) {

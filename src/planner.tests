@@ -59,3 +59,18 @@ test "a solid block keeps most of its rows whole" {
   expect pictures.count(row => row.contains("B")) <= 4
   expect made.order[1] <= 16
 }
+
+test "a spot is left empty only if no missing tree would have pollen there" (seed: u32) {
+  site = samples.awkward(seed)
+  made = lay_out(site, attempts: 2)
+  trees = trees_of(made)
+  for id, wanted in site.varieties {
+    if trees.count(tree => tree == id) >= wanted.wanted { continue }
+    for at, tree in trees {
+      if tree is not none { continue }
+      var fuller = copy trees
+      fuller[at] = id
+      expect samples.model_uncovered(site, fuller).has(at)
+    }
+  }
+}

@@ -53,7 +53,7 @@ fn summary(made: Plan) -> Text {
 
   if short_count(made) > 0 and empty_count(made) > 0 {
     text.add(
-      "WARNING: the plan is {trees(short_count(made))} short, as no way was found to get pollen to the empty spots.\n"
+      "WARNING: the plan is {trees(short_count(made))} short, as they'd get no pollen in the empty spots.\n"
     )
   }
 
