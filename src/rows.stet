@@ -129,9 +129,11 @@ pub fn assign(edit layout: Draft, mixed_row_cost: Int, max_work: Int, edit rng: 
     }
 
     // Ties help the search to move on, but without gaps they would only spoil the even spread.
+    // They don't move trees to empty rows either, as scattered rows can't share pollen trees.
     after = layout.score()
     added = after.gaps - before.gaps + (after.mixed_rows - before.mixed_rows) * mixed_row_cost
-    if added < 0 or (added == 0 and before.gaps > 0) {
+    uses_same_rows = every at in 0..lanes.size { new_runs[at].is_empty() == runs[at].is_empty() }
+    if added < 0 or (added == 0 and before.gaps > 0 and uses_same_rows) {
       (choices, runs) = (new_choices, new_runs)
     } else {
       layout.undo_to(mark)

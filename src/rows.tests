@@ -38,3 +38,8 @@ test "every variety gets exactly its target" (seed: u32) {
   layout = assigned(samples.awkward(seed))
   expect layout.counts == layout.targets.map(target => target.total())
 }
+
+test "rows stay together when scattering them gains nothing, so that they can share pollen trees" {
+  site = block([2, 2, 2, 2, 2, 2], 4, [variety("A", 6, [1]), variety("B", 0, [0])])
+  expect picture(site, assigned(site).trees) == "AA AA AA .. .. .."
+}
