@@ -126,6 +126,7 @@ pub fn regroup(edit layout: Draft, max_work: Int) {
 
     restore_counts(edit layout)
     scanning_work += 20 * layout.trees.size
+    if layout.score().breaks > before.breaks { layout.undo_to(mark) }
     _ = layout.keep_if_better(mark, before)
   }
 }

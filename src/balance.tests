@@ -53,3 +53,11 @@ test "when room is shared out, a spot that one variety can't use goes to another
   site.spots[1].existing = 2
   expect settled(site, "A.B") == "ACA"
 }
+
+test "a full row isn't broken into scraps to save a pollen tree" {
+  crab = variety("B", 0, [0], is_pollen_only: true)
+  site = block([10, 10, 10], 5, [variety("A", 8, []), crab])
+  var layout = drawn(site, ".......... AABAAAABAA ..........")
+  regroup(edit layout, 1_000_000)
+  expect picture(site, layout.trees) == ".......... AABAAAABAA .........."
+}
