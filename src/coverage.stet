@@ -6,6 +6,10 @@ import ./orchard { Orchard, VarietyId }
 pub type Cell = empty | existing(VarietyId) | new(VarietyId)
 
 pub fn Cell.variety(self) -> VarietyId? {
+  // The claims below lean on this function, so it has its own.
+  claim (result is none) == (self is :empty)
+  claim if result is some(variety) { self == :existing(variety) or self == :new(variety) }
+
   match self {
     :empty => none
     :existing(variety) | :new(variety) => variety

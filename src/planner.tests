@@ -74,3 +74,11 @@ test "a spot is left empty only if no missing tree would have pollen there" (see
     }
   }
 }
+
+test "a donor that can't be covered itself is still planted, if existing trees depend on it" {
+  var site = block([3], 2, [variety("A", 2, []), variety("B", 0, [0, 2]), variety("C", 0, [1])])
+  for at in [0, 2] { site.spots[at].existing = 0 }
+  made = lay_out(site)
+  expect picture(site, trees_of(made)) == "ABA"
+  expect made.standings[1] is :uncovered
+}
