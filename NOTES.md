@@ -19,3 +19,22 @@
 4. My existing trees stay where they are, and I'm never sold one of them again.
 5. Every tree that's left without pollen is pointed out to me.
 6. I'm not sold a tree beyond my wanted counts unless some tree needs its pollen.
+
+## Other rules
+- If more trees are wanted than there are free spots, the varieties share the spots in proportion to
+  how many each still lacks. If fewer are wanted, the spare spots stay empty.
+- A pollen tree takes a planting spot, so in a full orchard it displaces a wanted tree. The order
+  shows both, as "extra" and "short".
+- A variety that nothing can pollinate is still planted as wanted, and reported as not covered, since
+  the likeliest cause is a gap in the table. Any other new tree is left out rather than planted
+  without pollen, unless another tree depends on it.
+- Covered trees rank as weaker with fewer donors, then a shorter overlap, and then a further nearest
+  donor. The overlap shown is the best donor's in its worst season, and that may not be the nearest.
+- A donor exactly at the reach counts, and so do the first and last days of a bloom.
+- The same input always gives the same plan.
+- The map shows rows in order of x, and spots by their numbers. It isn't to scale.
+- Names match in any case, and columns that the program doesn't know are ignored.
+- These are refused: rows that overlap, two trees in one spot, a name that's unknown or listed twice,
+  and a season whose dates span more than 183 days, which is taken for a mistyped year.
+- To keep memory and arithmetic in range, there may be 1,000,000 spots, and as many wanted trees of a
+  variety. Spacing and reach go up to 10 km, and x and y up to 10,000 km either way.

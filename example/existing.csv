@@ -1,0 +1,3 @@
+row,spots,variety
+1,1-24,Bramley
+2,1-10,Bramley
