@@ -35,6 +35,7 @@
 - The map shows rows in order of x, and spots by their numbers. It isn't to scale.
 - Names match in any case, and columns that the program doesn't know are ignored.
 - These are refused: rows that overlap, two trees in one spot, a name that's unknown or listed twice,
-  and a season whose dates span more than 183 days, which is taken for a mistyped year.
+  a sheet that has text but not its headings, and a season whose dates span more than 183 days,
+  which is taken for a mistyped year.
 - To keep memory and arithmetic in range, there may be 1,000,000 spots, and as many wanted trees of a
   variety. Spacing and reach go up to 10 km, and x and y up to 10,000 km either way.

@@ -53,6 +53,20 @@ test "mistakes in the existing trees are named" {
     == `existing.csv, line 3: spot 2 of the row "West" already has a tree`
 }
 
+test "existing trees on a lone line aren't taken for the headings, and so ordered again" {
+  expect read(
+    Sheets { ..sheets(two_rows, ""), existing: "West,1-4,Cox\n" },
+    1500,
+    1,
+  ) fails Mistake { sheet: :existing, line: 1, message: "row: there's no column with this name" }
+}
+
+test "a sheet of existing trees may be blank, or have only its headings" {
+  existing = each("", "\n", ",,\n", "Variety, Row ,spots,notes\n")
+  site = read(Sheets { ..sheets(two_rows, ""), existing }, 1500, 1)
+  expect site.spots.all(spot => spot.existing is none)
+}
+
 test "a damaged sheet is read or refused, and never panics" (
   which: sheet.Sheet,
   position: u16,

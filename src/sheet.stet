@@ -32,10 +32,11 @@ pub fn records<T: csv.Csv + Owned>(
   optional: [Str] = [],
 ) -> List<(Line, T)> {
   options = csv.RecordOptions { allow_missing: optional, trim_cells: true }
-  var found = List<(Line, T)>()
+  var found = List<(Line, T)>(), headings = List<Text>()
   {
     var reader = csv.named_reader(text, ',')
     reader.rename_columns(name => name.trim().lower_ascii().replace(" ", "_"))
+    headings = reader.names
     while reader.next() {
       // Spreadsheets save an empty row as a line of commas.
       if reader.row.all(cell => cell.is_blank()) { continue }
@@ -48,6 +49,15 @@ pub fn records<T: csv.Csv + Owned>(
         sheet,
         line: bad.line,
         message: "{bad.column}: {bad.message}",
+      }
+    }
+  }
+
+  // A lone line is taken for the headings. If it's really a record, it mustn't be lost in silence.
+  if found.is_empty() and headings.any(heading => not heading.is_empty()) {
+    for column in csv.column_names<T>() {
+      if not headings.has(column) and not optional.has(column) {
+        fail Mistake { sheet, line: 1, message: "{column}: there's no column with this name" }
       }
     }
   }

@@ -44,6 +44,7 @@ test "sheets may be untidy" {
 
 test "mistakes in the varieties are named" {
   expect complaint("") == "varieties.csv: no varieties are listed"
+  expect complaint("variety,wanted\n") == "varieties.csv: no varieties are listed"
   expect complaint(two_varieties + "cox,1") == `varieties.csv, line 4: "cox" is listed twice`
   expect complaint(two_varieties + "Gala,-1")
     == "varieties.csv, line 4: wanted: must be 0 to 1000000"
@@ -75,6 +76,8 @@ test "mistakes in the dates and the table are named" {
     == "bloom.csv, line 6: last: must be a date, such as 2026-01-02"
   expect complaint(bloom: dates.replace("2024-04-20", "2025-04-20"))
     == `bloom.csv, line 2: the season "early" would last over half a year, so check the years`
+  expect complaint(pollination: "Cox,Bramley\n")
+    == "pollination.csv, line 1: donor: there's no column with this name"
   expect complaint(pollination: one_way + "Cox,Bramley;Gala")
     == `pollination.csv, line 3: "Gala" isn't in varieties.csv`
 }
