@@ -33,6 +33,8 @@
 - A donor exactly at the reach counts, and so do the first and last days of a bloom.
 - The same input always gives the same plan.
 - The map shows rows in order of x, and spots by their numbers. It isn't to scale.
+- `*` marks a new tree that's a donor to some tree, and has none of its own variety beside it in its
+  row. If it isn't covered itself, the grid shows `!` and only the list shows `*`.
 - Names match in any case, and columns that the program doesn't know are ignored.
 - These are refused: rows that overlap, two trees in one spot, a name that's unknown or listed twice,
   a sheet that has text but not its headings, and a season whose dates span more than 183 days,

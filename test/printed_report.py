@@ -5,6 +5,7 @@ The proofs stop at the plan in memory. This covers reading the sheets and printi
 """
 import collections
 import datetime
+import math
 import os
 import random
 import re
@@ -12,6 +13,9 @@ import subprocess
 
 NAMES = ["Gala", "Golden Delicious", "Granny Smith", "Cox", "Åkerö"]
 SEASONS = ["early", "late"]
+
+# How often the reports had each thing that's checked, so that no check can come to apply to nothing.
+seen = collections.Counter()
 
 
 class Farm:
@@ -41,6 +45,7 @@ class Farm:
         }
         share = rng.choice([0, 0.1, 0.8])
         self.existing = {place: rng.choice(self.names) for place in self.points if rng.random() < share}
+        self.weakest = rng.choice([0, 3, 10, 1000])
 
     def write(self):
         sheets = {
@@ -59,20 +64,71 @@ class Farm:
             with open(f"farm/{sheet}.csv", "w", encoding="utf-8") as file:
                 file.write("\n".join(lines) + "\n")
 
-    def suits(self, donor, receiver):
-        return (donor, receiver) in self.pairs and all(
-            len(set(self.bloom[donor, season]) & set(self.bloom[receiver, season])) >= self.overlap
-            for season in SEASONS
-        )
+    def shared_days(self, a, b, season):
+        return len(set(self.bloom[a, season]) & set(self.bloom[b, season]))
 
-    def is_covered(self, trees, place):
-        x, y = self.points[place]
-        return any(
-            other != place
-            and (self.points[other][0] - x) ** 2 + (self.points[other][1] - y) ** 2 <= self.reach**2
-            and self.suits(donor, trees[place])
+    def shortest_overlap(self, a, b):
+        return min(self.shared_days(a, b, season) for season in SEASONS)
+
+    def suits(self, donor, receiver):
+        return (donor, receiver) in self.pairs and self.shortest_overlap(donor, receiver) >= self.overlap
+
+    def squared_distance(self, a, b):
+        return sum((p - q) ** 2 for p, q in zip(self.points[a], self.points[b]))
+
+    def donors(self, trees, place):
+        return [
+            other
             for other, donor in trees.items()
-        )
+            if other != place
+            and self.squared_distance(place, other) <= self.reach**2
+            and self.suits(donor, trees[place])
+        ]
+
+    def why_uncovered(self, receiver):
+        listed = [name for name in self.names if (name, receiver) in self.pairs]
+        suitable = [name for name in listed if self.suits(name, receiver)]
+        if suitable:
+            seen["no donor within reach"] += 1
+            return f"no {' or '.join(suitable)} within reach"
+        if listed:
+            seen["too little overlap"] += 1
+            missed = [
+                f"{name} in {next(s for s in SEASONS if self.shared_days(name, receiver, s) < self.overlap)}"
+                for name in listed
+            ]
+            return f"too little bloom overlap with {', '.join(missed)}"
+        seen["no donor listed"] += 1
+        return "pollination.csv lists no donor for it"
+
+
+class Layout:
+    """The trees on a printed map, and what follows from them and the input files."""
+
+    def __init__(self, farm, trees):
+        self.trees = trees
+        self.new = {place: name for place, name in trees.items() if place not in farm.existing}
+        self.donors = {place: farm.donors(trees, place) for place in trees}
+        self.needy = {place for place, name in trees.items() if name not in farm.pollen_only}
+        self.uncovered = {place for place in self.needy if not self.donors[place]}
+        self.covered = self.needy - self.uncovered
+
+    def pollen_trees(self):
+        giving = {donor for donors in self.donors.values() for donor in donors}
+        return {
+            (row, spot)
+            for (row, spot), name in self.new.items()
+            if (row, spot) in giving
+            and name not in (self.trees.get((row, spot - 1)), self.trees.get((row, spot + 1)))
+        }
+
+
+def plural(count, noun):
+    return f"{count} {noun}{'' if count == 1 else 's'}"
+
+
+def cells(table):
+    return [re.split(r" {2,}", line) for line in table.strip().split("\n")]
 
 
 def places(row, numbers):
@@ -81,62 +137,131 @@ def places(row, numbers):
 
 
 def read_grid(text):
-    """Returns the trees on the grid, the places of the existing ones, and those marked uncovered."""
+    """Returns the trees on the grid, the places of the existing ones, and the places with each mark."""
     key = dict(re.findall(r"^([A-Z])  (.+)$", text, re.M))
-    trees, existing, uncovered, seen = {}, set(), set(), collections.Counter()
+    trees, existing, drawn = {}, set(), collections.Counter()
+    marks = {"!": set(), "*": set(), " ": set()}
     for row, line in re.findall(r"^(r\d) +(.+)$", text, re.M):
-        for symbol, mark in re.findall(r"(.)(.?)", line):
-            seen[row] += 1
-            place = (row, seen[row])
+        for symbol, mark in re.findall(r"(.)(.)", line + " "):
+            drawn[row] += 1
+            place = (row, drawn[row])
             if symbol != ".":
                 trees[place] = key[symbol.upper()]
             if symbol.islower():
                 existing.add(place)
-            if mark == "!":
-                uncovered.add(place)
-    return trees, existing, uncovered
+            marks[mark].add(place)
+    return trees, existing, marks
 
 
-def read_list(text):
-    """Returns what the planting list says to plant, and what it says to keep."""
-    found, row = {"plant": {}, "keep": {}}, None
-    for line in text.strip().split("\n")[1:]:
-        name, numbers, action = re.fullmatch(r"(r\d)? +([\d-]+) +(.*)", line).groups()
+def check_grid(farm, layout, existing, marks):
+    assert sorted(place for marked in marks.values() for place in marked) == sorted(farm.points)
+    assert {place: layout.trees[place] for place in existing} == farm.existing
+    assert marks["!"] == layout.uncovered
+    assert marks["*"] == layout.pollen_trees() - layout.uncovered
+    seen["pollen tree"] += len(marks["*"])
+    seen["uncovered pollen tree"] += len(layout.pollen_trees() & layout.uncovered)
+
+
+def check_list(farm, layout, text):
+    found, listed, starred, row = {"plant": {}, "keep": {}}, [], set(), None
+    for name, numbers, action in cells(text)[1:]:
         row = name or row
+        run = places(row, numbers)
+        listed += run
         if action != "leave empty":
             verb, count, variety = action.removesuffix(" *").split(" ", 2)
-            assert int(count) == len(places(row, numbers))
-            found[verb].update((place, variety) for place in places(row, numbers))
-    return found["plant"], found["keep"]
+            assert int(count) == len(run)
+            found[verb].update((place, variety) for place in run)
+            if action.endswith(" *"):
+                starred.update(run)
+    assert listed == sorted(farm.points, key=farm.points.get)
+    assert found == {"plant": layout.new, "keep": farm.existing}
+    assert starred == layout.pollen_trees()
+
+
+def check_uncovered(farm, layout, lines):
+    listed = []
+    for row, numbers, name, why in lines:
+        assert why == farm.why_uncovered(name)
+        listed += [(place, name) for place in places(row, numbers)]
+    assert sorted(listed) == sorted((place, layout.trees[place]) for place in layout.uncovered)
+
+
+def check_covered(farm, layout, lines):
+    def strength(place):
+        donors = layout.donors[place]
+        days = max(farm.shortest_overlap(layout.trees[donor], layout.trees[place]) for donor in donors)
+        return len(donors), days, -min(farm.squared_distance(place, donor) for donor in donors)
+
+    # Trees that tie may come in any order, and so may donors that are equally near.
+    listed = [(row, int(spot)) for row, spot, *_ in lines]
+    assert len(set(listed)) == len(listed) and set(listed) <= layout.covered
+    assert list(map(strength, listed)) == sorted(map(strength, layout.covered))[: farm.weakest]
+
+    for place, (_, _, *facts, nearest) in zip(listed, lines):
+        donors, days, closeness = strength(place)
+        metres = math.sqrt(-closeness) / 100
+        assert facts == [layout.trees[place], str(donors), plural(days, "day"), f"{metres:.2f} m"]
+        assert nearest in [
+            f"{layout.trees[donor]}, row {donor[0]}, spot {donor[1]}"
+            for donor in layout.donors[place]
+            if farm.squared_distance(place, donor) == -closeness
+        ]
+        seen["donors with different overlaps"] += any(
+            farm.shortest_overlap(layout.trees[donor], layout.trees[place]) < days
+            for donor in layout.donors[place]
+        )
+    seen["covered trees left unlisted"] += 0 < len(listed) < len(layout.covered)
+
+
+def check_weakest(farm, layout, text):
+    tables = {}
+    if text == "None to list.\n":
+        seen["no weak spots"] += 1
+    else:
+        for section in text.split("\n\n"):
+            [title], _, *lines = cells(section)
+            tables[title] = lines
+    check_uncovered(farm, layout, tables.pop("Not covered:", []))
+    check_covered(farm, layout, tables.pop("Covered, with the least to spare:", []))
+    assert not tables
 
 
 def check(farm):
     farm.write()
-    options = ["--reach", str(farm.reach / 100), "--overlap", str(farm.overlap)]
+    options = [f"--reach={farm.reach / 100}", f"--overlap={farm.overlap}", f"--weakest={farm.weakest}"]
     ran = subprocess.run([os.environ["PROGRAM"], "farm", *options], capture_output=True, encoding="utf-8")
     headings = r"PLANTING MAP\n|\. empty spot\n|NURSERY ORDER\n|WEAKEST SPOTS\n"
     summary, grid, listing, order, weakest = re.split(headings, ran.stdout)
-    trees, existing, marked = read_grid(grid)
-    planted, kept = read_list(listing)
-
-    assert kept == farm.existing and existing == set(kept)
-    assert trees == {**planted, **kept} and not set(planted) & set(kept)
+    trees, existing, marks = read_grid(grid)
+    layout = Layout(farm, trees)
+    check_grid(farm, layout, existing, marks)
+    check_list(farm, layout, listing)
+    check_weakest(farm, layout, weakest)
 
     ordered = {name: int(count) for name, count in re.findall(r"^([^\d\n]+?) +(\d+) ", order, re.M)}
-    assert ordered.pop("Total") == len(planted)
-    assert ordered == {name: list(planted.values()).count(name) for name in farm.names}
-
-    needy = [place for place, name in trees.items() if name not in farm.pollen_only]
-    uncovered = {place for place in needy if not farm.is_covered(trees, place)}
-    lines = re.findall(r"^(r\d) +([\d-]+) ", weakest.split("Covered, with")[0], re.M)
-    assert marked == uncovered == {place for line in lines for place in places(*line)}
-    assert f"Covered: {len(needy) - len(uncovered)} of the {len(needy)} " in summary
+    assert ordered.pop("Total") == len(layout.new)
+    assert ordered == {name: list(layout.new.values()).count(name) for name in farm.names}
+    assert f"Covered: {len(layout.covered)} of the {len(layout.needy)} " in summary
 
     is_short = any(list(trees.values()).count(name) < farm.wanted[name] for name in farm.names)
     has_room = len(trees) < len(farm.points)
-    assert ran.returncode == (1 if uncovered or (is_short and has_room) else 0)
+    assert ran.returncode == (1 if layout.uncovered or (is_short and has_room) else 0)
 
 
 for seed in range(100):
     print("seed", seed, flush=True)
     check(Farm(random.Random(seed)))
+
+print(seen)
+for thing in [
+    "pollen tree",
+    "uncovered pollen tree",
+    "no donor within reach",
+    "too little overlap",
+    "no donor listed",
+    "donors with different overlaps",
+    "covered trees left unlisted",
+    "no weak spots",
+]:
+    assert seen[thing] > 0, f"no report had this: {thing}"
