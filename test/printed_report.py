@@ -21,9 +21,9 @@ seen = collections.Counter()
 class Farm:
     """A random orchard, with lengths in centimetres. A place is a row's name and a spot's number."""
 
-    def __init__(self, rng):
+    def __init__(self, rng, reach=None):
         self.names = NAMES[: rng.randint(1, 5)]
-        self.reach = rng.randint(3, 15) * 100
+        self.reach = reach or rng.randint(3, 15) * 100
         self.overlap = rng.randint(1, 3)
         self.wanted = {name: rng.choice([0, 5, 20, 60]) for name in self.names}
         self.pollen_only = {name for name in self.names if rng.random() < 0.15}
@@ -112,6 +112,12 @@ class Layout:
         self.needy = {place for place, name in trees.items() if name not in farm.pollen_only}
         self.uncovered = {place for place in self.needy if not self.donors[place]}
         self.covered = self.needy - self.uncovered
+        self.empty = len(farm.points) - len(trees)
+
+        counts, kept = collections.Counter(trees.values()), collections.Counter(farm.existing.values())
+        self.short = {name: max(farm.wanted[name] - counts[name], 0) for name in farm.names}
+        self.extra = {name: max(counts[name] - max(farm.wanted[name], kept[name]), 0) for name in farm.names}
+        self.is_short_with_room = any(self.short.values()) and self.empty > 0
 
     def pollen_trees(self):
         giving = {donor for donors in self.donors.values() for donor in donors}
@@ -153,6 +159,26 @@ def read_grid(text):
     return trees, existing, marks
 
 
+def check_summary(farm, layout, text):
+    kinds = collections.defaultdict(set)
+    for (row, _), name in layout.trees.items():
+        kinds[row].add(name)
+    expected = [
+        f"Reach: {farm.reach / 100:g} m. Blooms overlap by at least {plural(farm.overlap, 'day')}"
+        f" in each season: {', '.join(SEASONS)}.",
+        f"Spots: {len(layout.new)} new, {len(farm.existing)} existing, {layout.empty} empty.",
+        f"Whole rows: {sum(len(names) == 1 for names in kinds.values())} of the {len(kinds)} planted.",
+        f"Covered: {len(layout.covered)} of the {len(layout.needy)} that need pollen.",
+    ]
+    if layout.uncovered:
+        expected.append(f"WARNING: no pollen reaches {plural(len(layout.uncovered), 'tree')}.")
+    if layout.is_short_with_room:
+        seen["short with room"] += 1
+        short = plural(sum(layout.short.values()), "tree")
+        expected.append(f"WARNING: the plan is {short} short, as they'd get no pollen in the empty spots.")
+    assert text.strip().split("\n") == expected
+
+
 def check_grid(farm, layout, existing, marks):
     assert sorted(place for marked in marks.values() for place in marked) == sorted(farm.points)
     assert {place: layout.trees[place] for place in existing} == farm.existing
@@ -177,6 +203,36 @@ def check_list(farm, layout, text):
     assert listed == sorted(farm.points, key=farm.points.get)
     assert found == {"plant": layout.new, "keep": farm.existing}
     assert starred == layout.pollen_trees()
+
+
+def check_order(farm, layout, text):
+    expected = []
+    for name in farm.names:
+        ordered, kept = list(layout.new.values()).count(name), list(farm.existing.values()).count(name)
+        line = [name, str(ordered), str(kept), str(farm.wanted[name])]
+        if layout.short[name]:
+            seen["short"] += 1
+            line.append(f"{layout.short[name]} short")
+        if layout.extra[name]:
+            seen["extra"] += 1
+            line.append(f"{layout.extra[name]} extra, for pollen")
+        seen["more existing than wanted"] += kept > farm.wanted[name]
+        expected.append(line)
+    expected.append(["Total", str(len(layout.new)), str(len(farm.existing)), str(sum(farm.wanted.values()))])
+    assert cells(text)[1:] == expected
+
+
+def check_nothing_is_wasted(farm, layout):
+    """If a variety has extra trees, each new one of it is the only donor of a tree that needs pollen."""
+    relied_on = {layout.donors[place][0] for place in layout.covered if len(layout.donors[place]) == 1}
+    assert {place for place, name in layout.new.items() if layout.extra[name]} <= relied_on
+
+
+def check_empty_spots(farm, layout):
+    """The warning says that the missing trees would get no pollen in the empty spots."""
+    for name in (name for name in farm.names if layout.short[name]):
+        for place in farm.points.keys() - layout.trees.keys():
+            assert name not in farm.pollen_only and not farm.donors({**layout.trees, place: name}, place)
 
 
 def check_uncovered(farm, layout, lines):
@@ -235,26 +291,31 @@ def check(farm):
     summary, grid, listing, order, weakest = re.split(headings, ran.stdout)
     trees, existing, marks = read_grid(grid)
     layout = Layout(farm, trees)
+    check_summary(farm, layout, summary)
     check_grid(farm, layout, existing, marks)
     check_list(farm, layout, listing)
+    check_order(farm, layout, order)
     check_weakest(farm, layout, weakest)
-
-    ordered = {name: int(count) for name, count in re.findall(r"^([^\d\n]+?) +(\d+) ", order, re.M)}
-    assert ordered.pop("Total") == len(layout.new)
-    assert ordered == {name: list(layout.new.values()).count(name) for name in farm.names}
-    assert f"Covered: {len(layout.covered)} of the {len(layout.needy)} " in summary
-
-    is_short = any(list(trees.values()).count(name) < farm.wanted[name] for name in farm.names)
-    has_room = len(trees) < len(farm.points)
-    assert ran.returncode == (1 if layout.uncovered or (is_short and has_room) else 0)
+    check_nothing_is_wasted(farm, layout)
+    check_empty_spots(farm, layout)
+    assert ran.returncode == (1 if layout.uncovered or layout.is_short_with_room else 0)
 
 
 for seed in range(100):
     print("seed", seed, flush=True)
     check(Farm(random.Random(seed)))
 
+# This reaches the next tree in a close row and no further, so some spots can't get pollen.
+for seed in range(30):
+    print("short reach, seed", seed, flush=True)
+    check(Farm(random.Random(seed), reach=150))
+
 print(seen)
 for thing in [
+    "short",
+    "short with room",
+    "extra",
+    "more existing than wanted",
     "pollen tree",
     "uncovered pollen tree",
     "no donor within reach",
