@@ -21,8 +21,9 @@ seen = collections.Counter()
 class Farm:
     """A random orchard, with lengths in centimetres. A place is a row's name and a spot's number."""
 
-    def __init__(self, rng, reach=None):
-        self.names = NAMES[: rng.randint(1, 5)]
+    def __init__(self, rng, reach=None, varieties=None):
+        count = varieties or rng.randint(1, 5)
+        self.names = (NAMES + [f"Seedling {number}" for number in range(count)])[:count]
         self.reach = reach or rng.randint(3, 15) * 100
         self.overlap = rng.randint(1, 3)
         self.wanted = {name: rng.choice([0, 5, 20, 60]) for name in self.names}
@@ -142,20 +143,33 @@ def places(row, numbers):
     return [(row, spot) for spot in range(int(first), int(last or first) + 1)]
 
 
-def read_grid(text):
+def read_grid(farm, text):
     """Returns the trees on the grid, the places of the existing ones, and the places with each mark."""
-    key = dict(re.findall(r"^([A-Z])  (.+)$", text, re.M))
+    legend = re.findall(r"^([A-Z]+)  (.+)$", text, re.M)
+    key, width = dict(legend), len(legend[0][0])
+    assert list(key.values()) == farm.names
+    seen[f"symbols of {width}"] += 1
+
     trees, existing, drawn = {}, set(), collections.Counter()
     marks = {"!": set(), "*": set(), " ": set()}
-    for row, line in re.findall(r"^(r\d) +(.+)$", text, re.M):
-        for symbol, mark in re.findall(r"(.)(.)", line + " "):
-            drawn[row] += 1
-            place = (row, drawn[row])
-            if symbol != ".":
-                trees[place] = key[symbol.upper()]
-            if symbol.islower():
-                existing.add(place)
-            marks[mark].add(place)
+    for heading, *lines in (panel.split("\n") for panel in text.split("\n\n") if panel.startswith("Row ")):
+        margin = re.search(r"\d", heading).start()
+        ruler = {number.start(): int(number[0]) for number in re.finditer(r"\d+", heading)}
+        for line in lines:
+            row = line[:margin].strip()
+            for column in range(margin, len(line), width + 1):
+                symbol, mark = line[column : column + width], line[column + width : column + width + 1] or " "
+                drawn[row] += 1
+                place = (row, drawn[row])
+                assert ruler.get(column, drawn[row]) == drawn[row]
+                if symbol.strip() != ".":
+                    trees[place] = key[symbol.upper()]
+                if symbol.islower():
+                    existing.add(place)
+                marks[mark].add(place)
+        assert all((column - margin) % (width + 1) == 0 for column in ruler)
+        seen["later panel"] += ruler[margin] > 1
+    assert list(drawn) == [row for row, *_ in sorted(farm.rows, key=lambda row: row[1:3])]
     return trees, existing, marks
 
 
@@ -289,7 +303,7 @@ def check(farm):
     ran = subprocess.run([os.environ["PROGRAM"], "farm", *options], capture_output=True, encoding="utf-8")
     headings = r"PLANTING MAP\n|\. empty spot\n|NURSERY ORDER\n|WEAKEST SPOTS\n"
     summary, grid, listing, order, weakest = re.split(headings, ran.stdout)
-    trees, existing, marks = read_grid(grid)
+    trees, existing, marks = read_grid(farm, grid)
     layout = Layout(farm, trees)
     check_summary(farm, layout, summary)
     check_grid(farm, layout, existing, marks)
@@ -310,8 +324,16 @@ for seed in range(30):
     print("short reach, seed", seed, flush=True)
     check(Farm(random.Random(seed), reach=150))
 
+# Past 26 varieties, each has a symbol of two letters, and past 676, of three.
+for seed, varieties in enumerate([26, 26, 27, 27, 27, 40, 40, 60, 677]):
+    print(varieties, "varieties, seed", seed, flush=True)
+    check(Farm(random.Random(seed), varieties=varieties))
+
 print(seen)
 for thing in [
+    "symbols of 2",
+    "symbols of 3",
+    "later panel",
     "short",
     "short with room",
     "extra",
