@@ -64,14 +64,14 @@ thousand take a second or two. The time grows with the number of spots within re
 These are proved of every plan, whatever layout the search proposes:
 - A tree that's called covered has a donor: a different tree, listed as pollinating it in that
   direction, within reach, and in flower with it for long enough in every season.
-- Every other tree is recorded as uncovered, unless its variety is `pollen_only`.
+- A tree is recorded as uncovered exactly when it has no such donor and isn't `pollen_only`.
 - The order for each variety equals the number of its new trees on the map.
 - Every existing tree is on the map at its own spot, with its own variety, and isn't ordered.
 
 These are only tested:
 - Reading the files and printing the report. A script reads the printed map, order and warnings
   back, and checks them against the input files, on random orchards.
-- That a tree that has a donor is never called uncovered, and the ranking of the weakest spots.
+- The ranking of the weakest spots.
 - That each tree beyond the wanted counts is some tree's only donor.
 - How good the layout is. The search may miss the one with the fewest pollen trees or mixed rows,
   and in a very cramped orchard it may miss one that covers every tree.

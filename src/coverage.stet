@@ -34,16 +34,25 @@ pub spec fn gives_pollen(site: Orchard, cells: [Cell], donor: Int, receiver: Int
     and orchard.is_within(site.spots[donor], site.spots[receiver], site.reach)
 }
 
-// A tree is called uncovered unless it has a donor, or the grower said that it needs none.
+// The standing is the true one. In particular, a tree is uncovered exactly when it needs pollen and
+// no tree in the whole orchard gives it any.
 pub spec fn is_earned(standing: Standing, site: Orchard, cells: [Cell], at: Int) -> Bool {
   0 <= at < cells.size and match standing {
     :no_tree => cells[at] is :empty
     :needs_no_pollen => cells[at].variety() is some(variety)
       and variety < site.varieties.size
       and site.varieties[variety].is_pollen_only
-    :uncovered => cells[at] is not :empty
-    :covered(supply) => gives_pollen(site, cells, supply.nearest, at)
+    :uncovered => needs_pollen(site, cells[at])
+      and every donor in 0..cells.size { not gives_pollen(site, cells, donor, at) }
+    :covered(supply) =>
+      needs_pollen(site, cells[at]) and gives_pollen(site, cells, supply.nearest, at)
   }
+}
+
+pub spec fn needs_pollen(site: Orchard, cell: Cell) -> Bool {
+  cell.variety() is some(variety)
+    and variety < site.varieties.size
+    and not site.varieties[variety].is_pollen_only
 }
 
 pub fn is_donor(site: Orchard, cells: [Cell], donor: Size, receiver: Size) -> Bool {
@@ -57,6 +66,7 @@ pub fn is_donor(site: Orchard, cells: [Cell], donor: Size, receiver: Size) -> Bo
 }
 
 fn standing_at(site: Orchard, near: Nearby, cells: [Cell], at: Size) -> Standing {
+  proved require identical(near.spots, site.spots) and near.reach == site.reach
   claim is_earned(result, site, cells, at)
 
   variety = cells[at].variety() else return :no_tree
