@@ -44,8 +44,11 @@ pub spec fn is_earned(standing: Standing, site: Orchard, cells: [Cell], at: Int)
       and site.varieties[variety].is_pollen_only
     :uncovered => needs_pollen(site, cells[at])
       and every donor in 0..cells.size { not gives_pollen(site, cells, donor, at) }
-    :covered(supply) =>
-      needs_pollen(site, cells[at]) and gives_pollen(site, cells, supply.nearest, at)
+    :covered(supply) => needs_pollen(site, cells[at])
+      and gives_pollen(site, cells, supply.nearest, at)
+      and supply.donors == donor_count(site, cells, at)
+      and none_is_nearer(supply.nearest, site, cells, at)
+      and is_best_overlap(supply.days, site, cells, at)
   }
 }
 
@@ -53,6 +56,32 @@ pub spec fn needs_pollen(site: Orchard, cell: Cell) -> Bool {
   cell.variety() is some(variety)
     and variety < site.varieties.size
     and not site.varieties[variety].is_pollen_only
+}
+
+pub spec fn donor_count(site: Orchard, cells: [Cell], at: Int) -> Int {
+  range_list(0, cells.size).count(donor => gives_pollen(site, cells, donor, at))
+}
+
+pub spec fn none_is_nearer(nearest: Int, site: Orchard, cells: [Cell], at: Int) -> Bool {
+  0 <= nearest < site.spots.size and every donor in 0..cells.size {
+    if gives_pollen(site, cells, donor, at) {
+      orchard.separation_squared(site.spots[nearest], site.spots[at])
+        <= orchard.separation_squared(site.spots[donor], site.spots[at])
+    }
+  }
+}
+
+// Some donor flowers with the tree for this many days in every season, and none does for more.
+pub spec fn is_best_overlap(days: Int, site: Orchard, cells: [Cell], at: Int) -> Bool {
+  (any donor in 0..cells.size { gives_pollen_for(days, site, cells, donor, at) })
+    and every donor in 0..cells.size { not gives_pollen_for(days + 1, site, cells, donor, at) }
+}
+
+pub spec fn gives_pollen_for(days: Int, site: Orchard, cells: [Cell], donor: Int, at: Int) -> Bool {
+  gives_pollen(site, cells, donor, at)
+    and cells[donor].variety() is some(giving)
+    and cells[at].variety() is some(taking)
+    and orchard.always_flower_together(site, giving, taking, days)
 }
 
 pub fn is_donor(site: Orchard, cells: [Cell], donor: Size, receiver: Size) -> Bool {
@@ -65,6 +94,39 @@ pub fn is_donor(site: Orchard, cells: [Cell], donor: Size, receiver: Size) -> Bo
     and orchard.reaches(site.spots[donor], site.spots[receiver], site.reach)
 }
 
+fn donors_of(site: Orchard, near: Nearby, cells: [Cell], at: Size) -> List<Size> {
+  proved require identical(near.spots, site.spots) and near.reach == site.reach
+  claim every donor in result { gives_pollen(site, cells, donor, at) }
+  claim every donor in 0..cells.size {
+    if gives_pollen(site, cells, donor, at) { result.has(donor) }
+  }
+
+  claim result.size == donor_count(site, cells, at)
+
+  donors = near.list(at).filter(spot => is_donor(site, cells, spot, at))
+  proof counts_each_once(donors, cells.size, donor => gives_pollen(site, cells, donor, at))
+  donors
+}
+
+// A list that has each number that passes a test, once and nothing else, is as long as their count.
+proof fn counts_each_once(found: [Int], end: Int, passes: fn(Int) -> Bool) {
+  require every i in 0..found.size {
+    every j in 0..i { found[i] != found[j] }
+  }
+
+  require every number in found { 0 <= number < end and passes(number) }
+  require every number in 0..end {
+    if passes(number) { found.has(number) }
+  }
+
+  claim found.size == range_list(0, end).count(passes)
+
+  expected = range_list(0, end).filter(passes)
+  prove every number in found { range_list(0, end)[number] == number }
+  pigeonhole(found, number => number, expected)
+  pigeonhole(expected, number => number, found)
+}
+
 fn standing_at(site: Orchard, near: Nearby, cells: [Cell], at: Size) -> Standing {
   proved require identical(near.spots, site.spots) and near.reach == site.reach
   claim is_earned(result, site, cells, at)
@@ -72,12 +134,18 @@ fn standing_at(site: Orchard, near: Nearby, cells: [Cell], at: Size) -> Standing
   variety = cells[at].variety() else return :no_tree
   if site.varieties[variety].is_pollen_only { return :needs_no_pollen }
 
-  donors = near.list(at).filter(spot => is_donor(site, cells, spot, at))
+  donors = donors_of(site, near, cells, at)
   nearest = donors.min_by(spot => orchard.squared_distance(site.spots[spot], site.spots[at]))
     else return :uncovered
 
   var days = 0
-  for giving in donors.filter_map(spot => cells[spot].variety()) {
+  for done, donor in donors {
+    invariant days >= 0
+    invariant (done == 0 and days == 0)
+      or any i in 0..done { gives_pollen_for(days, site, cells, donors[i], at) }
+    invariant every i in 0..done { not gives_pollen_for(days + 1, site, cells, donors[i], at) }
+
+    giving = cells[donor].variety() else panic("a donor is a tree")
     days = max(days, site.shortest_overlap(giving, variety))
   }
 

@@ -138,12 +138,6 @@ pub fn Nearby.list(self, at: Size) -> List<Size> {
         and every l in number..@lines.size { @spots[spot].x < @lines[l].x }
     }
 
-    invariant every l in 0..number {
-      every member in @lines[l].members {
-        if is_neighbour(@spots, @reach, member.spot, at) { found.has(member.spot) }
-      }
-    }
-
     line = @lines[number]
     (first, end) = line.members_near(centre, @reach)
     for place in first..end {

@@ -65,24 +65,33 @@ pub spec fn flower_together(a: Bloom, b: Bloom, days: Int) -> Bool {
     and is_in_flower(b, start + days - 1)
 }
 
-// The table lists the pair in this direction, and the two flower together in every season.
-pub spec fn is_suitable(orchard: Orchard, donor: Int, receiver: Int) -> Bool {
-  if not (0 <= donor < orchard.varieties.size and 0 <= receiver < orchard.varieties.size) {
-    return false
-  }
-
-  giving = orchard.varieties[donor]
-  taking = orchard.varieties[receiver]
-  (any listed in giving.pollinates { listed == receiver })
+// The two varieties flower together for this many days in every season.
+pub spec fn always_flower_together(orchard: Orchard, a: Int, b: Int, days: Int) -> Bool {
+  0 <= a < orchard.varieties.size
+    and 0 <= b < orchard.varieties.size
     and every season in 0..orchard.seasons.size {
-      season < giving.blooms.size
-        and season < taking.blooms.size
-        and flower_together(giving.blooms[season], taking.blooms[season], orchard.min_overlap)
+      season < orchard.varieties[a].blooms.size
+        and season < orchard.varieties[b].blooms.size
+        and flower_together(
+          orchard.varieties[a].blooms[season],
+          orchard.varieties[b].blooms[season],
+          days,
+        )
     }
 }
 
+// The table lists the pair in this direction, and the two flower together in every season.
+pub spec fn is_suitable(orchard: Orchard, donor: Int, receiver: Int) -> Bool {
+  always_flower_together(orchard, donor, receiver, orchard.min_overlap)
+    and any listed in orchard.varieties[donor].pollinates { listed == receiver }
+}
+
+pub spec fn separation_squared(a: Spot, b: Spot) -> Int {
+  (a.x - b.x) * (a.x - b.x) + (a.y - b.y) * (a.y - b.y)
+}
+
 pub spec fn is_within(a: Spot, b: Spot, reach: Int) -> Bool {
-  (a.x - b.x) * (a.x - b.x) + (a.y - b.y) * (a.y - b.y) <= reach * reach
+  separation_squared(a, b) <= reach * reach
 }
 
 pub fn shared_days(a: Bloom, b: Bloom) -> Int {
@@ -101,6 +110,11 @@ pub fn Orchard.overlap(self, a: VarietyId, b: VarietyId, season: Size) -> Int {
 
 // Returns how many days two varieties flower together in their worst season.
 pub fn Orchard.shortest_overlap(self, a: VarietyId, b: VarietyId) -> Int {
+  require not @seasons.is_empty()
+  claim result >= 0
+  claim if result >= 1 { always_flower_together(self, a, b, result) }
+  claim not always_flower_together(self, a, b, result + 1)
+
   var days = @overlap(a, b, 0)
   for season in 1..@seasons.size { days = min(days, @overlap(a, b, season)) }
   days
@@ -123,6 +137,8 @@ pub fn Orchard.suits(self, donor: VarietyId, receiver: VarietyId) -> Bool {
 }
 
 pub fn squared_distance(a: Spot, b: Spot) -> i128 {
+  claim result == separation_squared(a, b)
+
   across = i128(a.x - b.x)
   along = i128(a.y - b.y)
   across * across + along * along
