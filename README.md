@@ -65,13 +65,14 @@ These are proved of every plan, whatever layout the search proposes:
 - A tree that's called covered has a donor: a different tree, listed as pollinating it in that
   direction, within reach, and in flower with it for long enough in every season.
 - A tree is recorded as uncovered exactly when it has no such donor and isn't `pollen_only`.
+- A covered tree's number of donors, its nearest donor and its best overlap are the true ones.
+- The weakest covered trees are ranked by those three, and none is passed over for a stronger one.
 - The order for each variety equals the number of its new trees on the map.
 - Every existing tree is on the map at its own spot, with its own variety, and isn't ordered.
 
 These are only tested:
 - Reading the files and printing the report. A script reads the printed map, order and warnings
   back, and checks them against the input files, on random orchards.
-- The ranking of the weakest spots.
 - That each tree beyond the wanted counts is some tree's only donor.
 - How good the layout is. The search may miss the one with the fewest pollen trees or mixed rows,
   and in a very cramped orchard it may miss one that covers every tree.

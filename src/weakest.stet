@@ -61,16 +61,65 @@ fn uncovered_lines(made: Plan) -> List<List<Text>> {
 
 data Covered { at: Size, supply: Supply, squared_distance: Int }
 
-// The fewest donors come first, then the shortest overlap, and then the longest way to a donor.
-fn ranked(made: Plan) -> List<Covered> {
+// It's a covered tree, with the plan's own facts about it.
+spec fn is_from(tree: Covered, made: Plan) -> Bool {
+  spots = made.site.spots
+  tree.at < min(made.standings.size, spots.size)
+    and tree.supply.nearest < spots.size
+    and made.standings[tree.at] == :covered(tree.supply)
+    and tree.squared_distance
+      == orchard.separation_squared(spots[tree.at], spots[tree.supply.nearest])
+}
+
+// A tree is weaker with fewer donors, then a shorter overlap, and then a longer way to a donor.
+spec fn is_weaker(a: Covered, b: Covered) -> Bool {
+  if a.supply.donors != b.supply.donors { return a.supply.donors < b.supply.donors }
+  if a.supply.days != b.supply.days { return a.supply.days < b.supply.days }
+  a.squared_distance > b.squared_distance
+}
+
+fn covered_trees(made: Plan) -> List<Covered> {
+  claim result.size == made.standings.count(standing => standing is :covered(_))
+  claim every tree in result { is_from(tree, made) }
+  claim every at, standing in made.standings {
+    if standing is :covered(_) {
+      any tree in result { tree.at == at }
+    }
+  }
+
+  claim result.all_distinct(tree => tree.at)
+
   var covered = List<Covered>()
   for at, standing in made.standings {
+    invariant every tree in covered { tree.at < at }
+
     :covered(supply) = standing else continue
     squared = orchard.squared_distance(made.site.spots[at], made.site.spots[supply.nearest])
     covered.push(Covered { at, supply, squared_distance: Int(squared) })
   }
 
+  covered
+}
+
+// Returns the weakest of the covered trees, starting with the very weakest.
+fn ranked(made: Plan, most: Size) -> List<Covered> {
+  claim result.size == min(most, made.standings.count(standing => standing is :covered(_)))
+  claim every tree in result { is_from(tree, made) }
+  claim result.all_distinct(tree => tree.at)
+  claim every j in 0..result.size {
+    every i in 0..j { not is_weaker(result[j], result[i]) }
+  }
+
+  // No tree is passed over for a stronger one.
+  claim every other: Covered {
+    if is_from(other, made) and not result.has(other) {
+      every tree in result { not is_weaker(other, tree) }
+    }
+  }
+
+  var covered = covered_trees(made)
   covered.sort_by(tree => (tree.supply.donors, tree.supply.days, -tree.squared_distance))
+  covered.truncate(most)
   covered
 }
 
@@ -101,7 +150,7 @@ pub fn text(made: Plan, most_covered: Size) -> Text {
     sections.push("Not covered:\n{unicode.format_table(lines, [:left, :left, :left, :left])}")
   }
 
-  covered = ranked(made).first_items(most_covered).map(tree => covered_line(made, tree))
+  covered = ranked(made, most_covered).map(tree => covered_line(made, tree))
   if not covered.is_empty() {
     var lines: List<List<Text>> = [["Row", "Spot", "Variety", "Donors", "Overlap", "Nearest", ""]]
     lines.append(covered)
