@@ -69,11 +69,12 @@ These are proved of every plan, whatever layout the search proposes:
 - The weakest covered trees are ranked by those three, and none is passed over for a stronger one.
 - The order for each variety equals the number of its new trees on the map.
 - Every existing tree is on the map at its own spot, with its own variety, and isn't ordered.
+- If the map has more of a variety than was wanted, each new tree of it is the only donor of some
+  tree that needs pollen.
 
 These are only tested:
 - Reading the files and printing the report. A script reads the printed map, order and warnings
   back, and checks them against the input files, on random orchards.
-- That each tree beyond the wanted counts is some tree's only donor.
 - How good the layout is. The search may miss the one with the fewest pollen trees or mixed rows,
   and in a very cramped orchard it may miss one that covers every tree.
 

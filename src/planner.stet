@@ -7,8 +7,10 @@ import ./plan { Plan }
 import ./rows
 import ./singles
 import ./thinning
+import ./waste
 
 // The search is bounded by steps and not by the clock, so that it's repeatable.
+const max_attempts = 40
 const max_stage_work = 500_000_000
 const max_retry_work = 500_000_000
 
@@ -52,9 +54,7 @@ fn faults(layout: Draft) -> (Int, Int, Bool, Int) {
 }
 
 // Returns the best of several attempts. A large orchard gets fewer of them.
-pub fn lay_out(site: Orchard, attempts: Int = 40) -> Plan {
-  claim identical(result.site, site)
-
+fn search(site: Orchard, attempts: Int) -> Draft {
   blank = Draft(site)
   var best = attempt(blank, 0), work = best.work
   for number in 1..attempts {
@@ -64,5 +64,14 @@ pub fn lay_out(site: Orchard, attempts: Int = 40) -> Plan {
     if (faults(layout), layout.score()) < (faults(best), best.score()) { best = layout }
   }
 
-  Plan(site, best.trees)
+  best
+}
+
+pub fn lay_out(site: Orchard, attempts: Int = max_attempts) -> Plan {
+  claim identical(result.site, site)
+
+  // No tree is ordered beyond the wanted counts unless some tree needs its pollen.
+  claim every at in 0..result.cells.size { not waste.is_wasted(result, at) }
+
+  waste.trim(Plan(site, search(site, attempts).trees))
 }

@@ -19,7 +19,9 @@ test "trees aren't ordered for spots that no pollen can reach" {
 
 test "the model agrees on which trees are uncovered, and each extra tree is needed" (seed: u32) {
   site = samples.awkward(seed)
-  made = lay_out(site, attempts: 2)
+
+  // This leaves out `waste.trim`, which would hide a wasteful search.
+  made = Plan(site, search(site, 2).trees)
   trees = trees_of(made)
   uncovered = samples.model_uncovered(site, trees)
   for at, cell in made.cells {
@@ -31,6 +33,11 @@ test "the model agrees on which trees are uncovered, and each extra tree is need
     without[at] = none
     expect samples.model_uncovered(site, without).any(spot => not uncovered.has(spot))
   }
+}
+
+test "after all of its attempts, the search leaves nothing to trim" (seed: u32) {
+  site = samples.awkward(seed)
+  expect waste.find_wasted(Plan(site, search(site, max_attempts).trees)) is none
 }
 
 test "more attempts never make a layout worse for pollen" (seed: u32) {

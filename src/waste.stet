@@ -1,0 +1,137 @@
+// The last word on trees beyond the wanted counts. The search takes out those that nothing needs,
+// but it goes by its own unproved bookkeeping, so its answer is held to the survey here.
+import ./coverage { Cell }
+import ./orchard { Orchard }
+import ./plan { Plan }
+
+pub spec fn tree_count(cells: [Cell], variety: Int) -> Int {
+  cells.count(cell => cell.variety() is some(planted) and planted == variety)
+}
+
+// It's a new tree, of a variety that the map has more of than the grower wanted.
+pub spec fn is_extra(site: Orchard, cells: [Cell], at: Int) -> Bool {
+  0 <= at < cells.size
+    and cells[at] is :new(variety)
+    and variety < site.varieties.size
+    and tree_count(cells, variety) > site.varieties[variety].wanted
+}
+
+// The receiver needs pollen, and would have none without this donor.
+pub spec fn depends_on(site: Orchard, cells: [Cell], receiver: Int, donor: Int) -> Bool {
+  coverage.gives_pollen(site, cells, donor, receiver)
+    and coverage.needs_pollen(site, cells[receiver])
+    and every other in 0..cells.size {
+      other == donor or not coverage.gives_pollen(site, cells, other, receiver)
+    }
+}
+
+pub spec fn is_needed(site: Orchard, cells: [Cell], at: Int) -> Bool {
+  any receiver in 0..cells.size { depends_on(site, cells, receiver, at) }
+}
+
+pub spec fn is_wasted(made: Plan, at: Int) -> Bool {
+  is_extra(made.site, made.cells, at) and not is_needed(made.site, made.cells, at)
+}
+
+// Returns the one donor that the tree at this spot depends on, if there is one.
+fn only_donor(made: Plan, at: Size) -> Size? {
+  require at < made.cells.size
+  claim if result is some(donor) { depends_on(made.site, made.cells, at, donor) }
+  claim every donor in 0..made.cells.size {
+    if depends_on(made.site, made.cells, at, donor) { result is some(found) and found == donor }
+  }
+
+  :covered(supply) = made.standings[at] else return none
+  proof alone_if_counted_once(
+    made.cells.size,
+    supply.nearest,
+    donor => coverage.gives_pollen(made.site, made.cells, donor, at),
+  )
+  if supply.donors == 1 { supply.nearest } else { none }
+}
+
+proof fn alone_if_counted_once(end: Int, one: Int, passes: fn(Int) -> Bool) {
+  require 0 <= one < end and passes(one)
+  claim (range_list(0, end).count(passes) == 1)
+    == every other in 0..end { other == one or not passes(other) }
+
+  count_differs_at(range_list(0, end), one, passes, other => other != one and passes(other))
+}
+
+fn needed_trees(made: Plan) -> List<Bool> {
+  claim result.size == made.cells.size
+  claim every at, needed in result { needed == is_needed(made.site, made.cells, at) }
+
+  var needed = List.filled(made.cells.size, false)
+  for receiver in 0..made.cells.size {
+    invariant every at in 0..needed.size {
+      needed[at] == any earlier in 0..receiver { depends_on(made.site, made.cells, earlier, at) }
+    }
+
+    if only_donor(made, receiver) is some(donor) { needed[donor] = true }
+  }
+
+  needed
+}
+
+fn tree_counts(made: Plan) -> List<Int> {
+  claim result.size == made.site.varieties.size
+  claim every variety, count in result { count == tree_count(made.cells, variety) }
+
+  var counts = List.filled(made.site.varieties.size, 0)
+  for cell in made.cells {
+    if cell.variety() is some(variety) { counts[variety] += 1 }
+  }
+
+  counts
+}
+
+pub fn find_wasted(made: Plan) -> Size? {
+  claim if result is some(at) { is_wasted(made, at) }
+  claim if result is none {
+    every at in 0..made.cells.size { not is_wasted(made, at) }
+  }
+
+  needed = needed_trees(made)
+  counts = tree_counts(made)
+  for at, cell in made.cells {
+    :new(variety) = cell else continue
+    if counts[variety] > made.site.varieties[variety].wanted and not needed[at] { return at }
+  }
+
+  none
+}
+
+// Takes out wasted trees until there are none.
+pub fn trim(take proposed: Plan) -> Plan {
+  claim identical(result.site, proposed.site)
+  claim every at in 0..result.cells.size { not is_wasted(result, at) }
+
+  // No tree is added or moved, none loses its pollen, and no wanted tree is lost.
+  claim every at, cell in result.cells { cell is :empty or cell == proposed.cells[at] }
+  claim every at, standing in result.standings {
+    if standing is :uncovered { proposed.standings[at] is :uncovered }
+  }
+
+  claim every id, variety in result.site.varieties {
+    tree_count(result.cells, id) >= min(tree_count(proposed.cells, id), variety.wanted)
+  }
+
+  var made = proposed
+  while find_wasted(made) is some(at) { made = without(made, at) }
+
+  made
+}
+
+fn without(made: Plan, wasted: Size) -> Plan {
+  proved require is_wasted(made, wasted)
+  claim identical(result.site, made.site)
+  claim result.cells == made.cells.with_item_at(wasted, :empty)
+  claim every at, standing in result.standings {
+    if standing is :uncovered { made.standings[at] is :uncovered }
+  }
+
+  var trees = made.cells.map(cell => cell.variety())
+  trees[wasted] = none
+  Plan(copy made.site, trees)
+}
