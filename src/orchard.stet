@@ -49,6 +49,15 @@ pub fn Orchard.add_row(
   spacing: Length,
   size: TreeCount,
 ) {
+  // The row's spots are evenly spaced from its start, and the other rows' spots are left alone.
+  claim @spots.size == (old @spots).size + size and (old @spots).is_prefix_of(@spots)
+  claim every step, spot in @spots[(old @spots).size..] {
+    spot.row == (old @rows).size
+      and spot.x == x
+      and spot.y == y + step * spacing
+      and spot.existing is none
+  }
+
   row = @rows.size
   @rows.push(Row { name, x, y, spacing, first: @spots.size, size })
   for step in 0..size { @spots.push(Spot { row, x, y: y + step * spacing }) }

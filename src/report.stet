@@ -1,6 +1,7 @@
 // Words a plan for the grower.
 import unicode
 import ./input { Metres }
+import ./orchard { Orchard }
 import ./plan { Plan }
 import ./planting_map
 import ./targets
@@ -16,8 +17,17 @@ fn uncovered_count(made: Plan) -> Int { made.standings.count(standing => standin
 
 fn empty_count(made: Plan) -> Int { made.cells.count(cell => cell is :empty) }
 
+// How many more trees of a variety the grower wants than already stand.
+spec fn lacking(site: Orchard, id: Int) -> Int {
+  if not (0 <= id < site.varieties.size) { return 0 }
+  site.varieties[id].wanted - targets.existing_count(site, id)
+}
+
 // Returns how many of each variety are missing from the wanted count. It's negative for extra ones.
 fn shortfalls(made: Plan) -> List<Int> {
+  claim result.size == made.order.size
+  claim every id, missing in result { missing == max(lacking(made.site, id), 0) - made.order[id] }
+
   aims = targets.of(made.site)
   List.filled_by(aims.size, id => aims[id].limit - aims[id].existing - made.order[id])
 }
@@ -27,7 +37,10 @@ fn short_count(made: Plan) -> Int { shortfalls(made).sum(amount => max(amount, 0
 // Says whether lack of pollen spoils the plan, because a tree has none or was left out for want of
 // it.
 pub fn lacks_pollen(made: Plan) -> Bool {
-  claim if made.standings.any(standing => standing is :uncovered) { result }
+  spec is_short = any id, ordered in made.order { ordered < lacking(made.site, id) }
+  claim result
+    == (made.standings.any(standing => standing is :uncovered)
+      or (is_short and made.cells.any(cell => cell is :empty)))
 
   uncovered_count(made) > 0 or (short_count(made) > 0 and empty_count(made) > 0)
 }

@@ -9,7 +9,14 @@ pub data Target {
 
 pub fn Target.total(self) -> Int { @existing + @to_plant }
 
+pub spec fn existing_count(site: Orchard, id: Int) -> Int {
+  site.spots.count(spot => spot.existing is some(variety) and variety == id)
+}
+
 pub fn existing_counts(site: Orchard) -> List<Int> {
+  claim result.size == site.varieties.size
+  claim every id, count in result { count == existing_count(site, id) }
+
   var counts = List.filled(site.varieties.size, 0)
   for spot in site.spots {
     if spot.existing is some(variety) { counts[variety] += 1 }
@@ -19,6 +26,15 @@ pub fn existing_counts(site: Orchard) -> List<Int> {
 }
 
 pub fn of(site: Orchard) -> List<Target> {
+  claim result.size == site.varieties.size
+
+  // Existing trees count toward the wanted ones, so only the difference is planted.
+  claim every id, target in result {
+    target.existing == existing_count(site, id)
+      and target.limit == max(site.varieties[id].wanted, target.existing)
+      and 0 <= target.to_plant <= target.limit - target.existing
+  }
+
   existing = existing_counts(site)
   lacking =
     List.filled_by(existing.size, id => TreeCount(max(site.varieties[id].wanted - existing[id], 0)))
@@ -32,13 +48,18 @@ pub fn of(site: Orchard) -> List<Target> {
 
 // Gives each request all that it asks for if there's room, and otherwise its share of the room.
 fn share(room: TreeCount, requests: [TreeCount]) -> List<Int> {
+  claim result.size == requests.size and result.sum() == min(room, requests.sum())
+  claim every at, given in result { 0 <= given <= requests[at] }
+
   var total = 0
   for request in requests { total += request }
   if total <= room { return requests.map(request => Int(request)) }
 
   // Each share is rounded down, and its remainder is carried to the next.
   var shares = List<Int>(), carry = 0
-  for request in requests {
+  for at, request in requests {
+    invariant 0 <= carry < total and shares.sum() * total + carry == room * requests[..at].sum()
+
     due = room * request + carry
     shares.push(due / total)
     carry = due % total
