@@ -27,6 +27,17 @@ test "unwanted trees that only pollinate each other are both taken out" {
   expect settled(site, "AB.") == "..."
 }
 
+test "a ring of unwanted trees, each pollinating the next, is taken out whole" {
+  // The corners that are opposite are out of each other's reach.
+  site = block([2, 2], 4, [
+    variety("A", 0, [1]),
+    variety("B", 0, [2]),
+    variety("C", 0, [3]),
+    variety("D", 0, [0]),
+  ])
+  expect settled(site, "AB DC") == ".. .."
+}
+
 test "a tree that no pollen reaches is moved to where some does" {
   site = block([5], 2, [variety("A", 2, [1]), variety("B", 1, [0])])
   expect settled(site, ".BA.A") == "ABA.."

@@ -84,6 +84,16 @@ test "--overlap is held against the worst season" with scenarios {
   })
 }
 
+test "the defaults are a reach of 15 m, an overlap of 1 day and the 10 weakest trees"
+    with scenarios {
+  with_farm(() => {
+    write_file("farm/rows.csv", "row,x,y,spacing,spots\nWest,0,0,3,6\nEast,4,0,3,6\n")
+    write_file("farm/varieties.csv", "variety,wanted\nCox,6\nGala,6\n")
+    expect run_command("farm") == run_command("farm --reach 15 --overlap 1 --weakest 10")
+    expect run_command("farm") != run_command("farm --weakest 11")
+  })
+}
+
 test "bad input prints no plan" with scenarios {
   with_farm(() => {
     expect run_command("none") == CommandResult {

@@ -40,6 +40,23 @@ test "after all of its attempts, the search leaves nothing to trim" (seed: u32) 
   expect waste.find_wasted(Plan(site, search(site, max_attempts).trees)) is none
 }
 
+test "a new tree that something suits goes without pollen only if another depends on it" (
+  seed: u32,
+) {
+  site = samples.awkward(seed)
+  made = lay_out(site, attempts: 2)
+  trees = trees_of(made)
+  uncovered = samples.model_uncovered(site, trees)
+  for at in uncovered {
+    :new(id) = made.cells[at] else continue
+    if every donor in 0..site.varieties.size { not site.suits(donor, id) } { continue }
+
+    var without = copy trees
+    without[at] = none
+    expect samples.model_uncovered(site, without).any(spot => not uncovered.has(spot))
+  }
+}
+
 test "more attempts never make a layout worse for pollen" (seed: u32) {
   site = samples.awkward(seed)
   first = attempt(Draft(site), 0).score().gaps

@@ -67,6 +67,15 @@ test "a missing season is refused, and not assumed to overlap" {
   expect complaint(bloom: "variety,season,first,last") == "bloom.csv: no bloom dates are listed"
 }
 
+test "a season may span 183 days, whichever of its lines comes first" {
+  early = "Cox,mild,2020-01-01,2020-01-09\n"
+  late = "Bramley,mild,2020-07-01,2020-07-02\n"
+  lines = each(early + late, late + early)
+  expect complaint(bloom: dates + lines) == "accepted"
+  expect complaint(bloom: dates + lines.replace("07-02", "07-03"))
+    == `bloom.csv, line 7: the season "mild" would last over half a year, so check the years`
+}
+
 test "mistakes in the dates and the table are named" {
   expect complaint(bloom: dates + "Cox,Late,2021-05-01,2021-05-02")
     == `bloom.csv, line 6: Cox already has dates for the season "late"`

@@ -21,7 +21,7 @@ seen = collections.Counter()
 class Farm:
     """A random orchard, with lengths in centimetres. A place is a row's name and a spot's number."""
 
-    def __init__(self, rng, reach=None, varieties=None):
+    def __init__(self, rng, reach=None, varieties=None, blocks=1):
         count = varieties or rng.randint(1, 5)
         self.names = (NAMES + [f"Seedling {number}" for number in range(count)])[:count]
         self.reach = reach or rng.randint(3, 15) * 100
@@ -36,7 +36,14 @@ class Farm:
                 days = rng.randint(4, 12)
                 self.bloom[name, season] = [first + datetime.timedelta(day) for day in range(days)]
         self.rows = [
-            (f"r{at}", at * 400 - 800, rng.randint(-300, 300), rng.choice([150, 300]), rng.randint(1, 45))
+            (
+                f"r{block * 6 + at}",
+                at * 400 - 800,
+                rng.randint(-300, 300) - block * 14_000,
+                rng.choice([150, 300]),
+                rng.randint(1, 45),
+            )
+            for block in range(blocks)
             for at in rng.sample(range(6), rng.randint(1, 5))
         ]
         self.points = {
@@ -323,6 +330,11 @@ for seed in range(100):
 for seed in range(30):
     print("short reach, seed", seed, flush=True)
     check(Farm(random.Random(seed), reach=150))
+
+# Blocks lie end to end, so there are many rows, and some share a line.
+for seed in range(8):
+    print("three blocks, seed", seed, flush=True)
+    check(Farm(random.Random(seed), blocks=3))
 
 # Past 26 varieties, each has a symbol of two letters, and past 676, of three.
 for seed, varieties in enumerate([26, 26, 27, 27, 27, 40, 40, 60, 677]):
