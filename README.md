@@ -67,15 +67,30 @@ These are proved of every plan, whatever layout the search proposes:
 - A tree is recorded as uncovered exactly when it has no such donor and isn't `pollen_only`.
 - A covered tree's number of donors, its nearest donor and its best overlap are the true ones.
 - The weakest covered trees are ranked by those three, and none is passed over for a stronger one.
-- The order for each variety equals the number of its new trees on the map.
+- The order for each variety equals the number of its new trees on the map. What it's short or extra
+  is measured from the wanted count, less the existing trees.
 - Every existing tree is on the map at its own spot, with its own variety, and isn't ordered.
 - If the map has more of a variety than was wanted, each new tree of it is the only donor of some
   tree that needs pollen.
+- A plan is judged to lack pollen exactly when a tree is uncovered, or when a wanted tree is missing
+  and a spot is empty.
+
+The proofs start at the orchard that was read from the files, and stop at the plan in memory. They
+don't say that the plan is a good one, and one with no new trees would satisfy them.
 
 These are only tested:
-- Reading the files and printing the report. A script reads the printed map, order and warnings
-  back, and checks them against the input files, on random orchards.
-- How good the layout is. The search may miss the one with the fewest pollen trees or mixed rows,
-  and in a very cramped orchard it may miss one that covers every tree.
+- Reading the files, printing the report, and the exit code. On random orchards, a script reads back
+  the summary, the warnings, the map and its marks, the planting list, the order and its notes, and
+  the weakest spots, and checks them against the input files.
+- That extra trees aren't ordered just to pollinate one another, that a spot is left empty only if
+  no missing tree would get pollen there, and that the same input gives the same plan.
+- That a new tree that some variety suits goes without pollen only if another tree depends on it.
+- How good the layout is. The search may miss the one with the fewest pollen trees or mixed rows, or
+  the most wanted trees. In a cramped orchard, or where three varieties pollinate one another only in
+  a ring, it may miss one that covers every tree. A test compares it with every possible layout of
+  400 orchards of eight spots, and fails if it does worse than it does today. Across them all, better
+  layouts would cover no more trees, but could plant 46 more wanted ones, save 19 extra ones or keep
+  3 more rows whole.
 
-Indexes and arithmetic that aren't proved safe are checked as the program runs.
+Indexes and arithmetic that aren't proved safe are checked as the program runs. Nothing proves that
+it never stops at such a check, or that the search ends.
