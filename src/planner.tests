@@ -1,3 +1,4 @@
+import ./orchard { Variety }
 import ./samples { block, picture, variety }
 
 fn trees_of(made: Plan) -> List<Size?> { made.cells.map(cell => cell.variety()) }
@@ -105,4 +106,14 @@ test "a donor that can't be covered itself is still planted, if existing trees d
   made = lay_out(site)
   expect picture(site, trees_of(made)) == "ABA"
   expect made.standings[1] is :uncovered
+}
+
+test "wanted trees are planted, though their only donor gets no pollen itself" {
+  made = lay_out(block([30], 10, [variety("Bramley", 20, []), variety("Cox", 0, [0])]))
+  expect made.order == [20, 2]
+}
+
+test "empty rows are used, though each needs more of a donor that gets no pollen itself" {
+  varieties: List<Variety> = [variety("Bramley", 135, []), variety("Cox", 0, [0])]
+  expect lay_out(block(List.filled(6, 25), 10, varieties)).order[0] == 135
 }
