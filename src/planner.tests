@@ -117,3 +117,42 @@ test "empty rows are used, though each needs more of a donor that gets no pollen
   varieties: List<Variety> = [variety("Bramley", 135, []), variety("Cox", 0, [0])]
   expect lay_out(block(List.filled(6, 25), 10, varieties)).order[0] == 135
 }
+
+// A block with any table at all, in which the wanted trees take up to half of the spots.
+fn roomy(seed: Int) -> Orchard {
+  var rng = random.new(seed)
+  kinds = rng.between(2, 5)
+  sizes = List.filled(rng.between(1, 4), rng.between(20, 30))
+  varieties = List.filled_by(kinds, id => {
+    receivers =
+      List.filled_by(kinds, other => Size(other)).filter(other => other != id and rng.chance(0.4))
+    wanted = if rng.chance(0.5) { 0 } else { sizes.sum() / (2 * kinds) }
+    variety("V{id}", wanted, receivers, is_pollen_only: rng.chance(0.1))
+  })
+
+  block(sizes, 12, varieties)
+}
+
+// Says whether a tree can have a donor, and that one a donor too, and so on for this many steps.
+fn has_donors_behind(site: Orchard, id: Size, steps: Int) -> Bool {
+  if steps == 0 or site.varieties[id].is_pollen_only { return true }
+  any donor in 0..site.varieties.size {
+    site.suits(donor, id) and has_donors_behind(site, donor, steps - 1)
+  }
+}
+
+test "with plenty of room every wanted tree is planted, and all are covered if the table allows" (
+  seed: u32,
+) {
+  site = roomy(seed)
+  trees = trees_of(lay_out(site, attempts: 4))
+  var can_cover_all = true
+  for id, kind in site.varieties {
+    expect trees.count(tree => tree == id) >= kind.wanted
+    if kind.wanted > 0 and not has_donors_behind(site, id, site.varieties.size) {
+      can_cover_all = false
+    }
+  }
+
+  expect samples.model_uncovered(site, trees).is_empty() == can_cover_all
+}
