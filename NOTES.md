@@ -30,6 +30,8 @@
 - A variety that nothing can pollinate is still planted as wanted, and reported as not covered, since
   the likeliest cause is a gap in the table. Any other new tree is left out rather than planted
   without pollen, unless another tree depends on it.
+- If a wanted variety's only source of pollen is a variety that nothing can pollinate, pollen trees of
+  that are ordered, and reported as not covered. Where another donor can be covered, it's preferred.
 - Covered trees rank as weaker with fewer donors, then a shorter overlap, and then a further nearest
   donor. The overlap shown is the best donor's in its worst season, and that may not be the nearest.
 - A donor exactly at the reach counts, and so do the first and last days of a bloom.

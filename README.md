@@ -89,7 +89,7 @@ These are only tested:
   the most wanted trees. In a cramped orchard, or where three varieties pollinate one another only in
   a ring, it may miss one that covers every tree. A test compares it with every possible layout of
   400 orchards of eight spots, and fails if it does worse than it does today. Across them all, better
-  layouts would cover no more trees, but could plant 46 more wanted ones, save 19 extra ones or keep
+  layouts would cover no more trees, but could plant 9 more wanted ones, save 21 extra ones or keep
   3 more rows whole.
 
 Indexes and arithmetic that aren't proved safe are checked as the program runs. Nothing proves that

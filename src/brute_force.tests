@@ -167,7 +167,7 @@ test "in 400 cramped orchards, the search falls no further short of the best tha
 
   // These are the search's own figures, with no slack. When it improves, lower them to match.
   expect total.uncovered == 0
-  expect total.short <= 46
-  expect total.extra <= 19
+  expect total.short <= 9
+  expect total.extra <= 21
   expect total.mixed_rows <= 3
 }

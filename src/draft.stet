@@ -1,25 +1,23 @@
 // A layout that's being worked on. It keeps its score up to date as trees are changed, and can undo
 // changes, so the search tries an idea by making it and looking at the score.
 import ./nearby { Nearby }
+import ./needs { Need }
 import ./orchard { Orchard, VarietyId }
 import ./targets { Target }
 
 // Lower is better, and an earlier field outweighs all of the later ones.
 pub data Score {
-  gaps: Int,       // Trees that have no donor, though some variety would suit them.
-  barren: Int,     // Trees beyond the target, of varieties that nothing can pollinate.
-  short: Int,      // Trees that are missing from the targets.
-  extra: Int,      // Trees that nobody wanted.
-  unplanted: Int,  // Wanted trees that are missing, including those that there's no room for.
+  gaps: Int,          // Trees that have no donor, though some variety would suit them.
+  barren: Int,        // Trees beyond the target, of `:hopeless` varieties.
+  short: Int,         // Trees that are missing from the targets.
+  last_resorts: Int,  // Trees beyond the target, of `:last_resort` varieties.
+  extra: Int,         // Trees that nobody wanted.
+  unplanted: Int,     // Wanted trees that are missing, including those that there's no room for.
   mixed_rows: Int,
   breaks: Int,  // Places along a row where one spot differs from the next.
 }
 
 pub Score is Ordered
-
-// A gap is only counted for a variety that's `:coverable`. Otherwise the search would leave out a
-// whole variety for want of a line in the table, where the grower is better off being told.
-pub type Need = nothing | coverable | hopeless
 
 data Change { spot: Size, was: VarietyId? }
 
@@ -44,14 +42,12 @@ pub type Draft {
 pub fn Draft.new(site: Orchard) -> Draft {
   kinds = site.varieties.size
   suits = List.filled_by(kinds, donor => List.filled_by(kinds, taker => site.suits(donor, taker)))
+  aims = targets.of(site)
   var draft = Draft {
     site: Frozen.of(site),
     near: Frozen.of(Nearby(site)),
-    targets: targets.of(site),
-    needs: List.filled_by(kinds, id => {
-      if site.varieties[id].is_pollen_only { return Need.nothing }
-      if suits.any(takers => takers[id]) { :coverable } else { :hopeless }
-    }),
+    targets: aims,
+    needs: needs.of(site, suits, aims),
     suits,
     trees: List.filled(site.spots.size, none),
     counts: List.filled(kinds, 0),
@@ -70,16 +66,27 @@ pub fn Draft.is_gap(self, at: Size) -> Bool {
 }
 
 pub fn Draft.score(self) -> Score {
-  var barren = 0, short = 0, extra = 0, unplanted = 0
+  var barren = 0, short = 0, last_resorts = 0, extra = 0, unplanted = 0
   for variety, count in @counts {
     target = @targets[variety]
-    if @needs[variety] is :hopeless { barren += max(count - target.total(), 0) }
+    beyond = max(count - target.total(), 0)
+    if @needs[variety] is :hopeless { barren += beyond }
+    if @needs[variety] is :last_resort { last_resorts += beyond }
     short += max(target.total() - count, 0)
     extra += max(count - target.limit, 0)
     unplanted += max(target.limit - count, 0)
   }
 
-  Score { gaps: @gaps, barren, short, extra, unplanted, mixed_rows: @mixed_rows, breaks: @breaks }
+  Score {
+    gaps: @gaps,
+    barren,
+    short,
+    last_resorts,
+    extra,
+    unplanted,
+    mixed_rows: @mixed_rows,
+    breaks: @breaks,
+  }
 }
 
 // Returns the spots on either side of this one in its row.

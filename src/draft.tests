@@ -2,10 +2,23 @@ import random
 import ./samples { block, variety }
 
 test "the score counts each kind of fault" {
-  var draft = Draft(block([3, 2], 2, [variety("Cox", 1, [1]), variety("Gala", 4, [])]))
+  var draft = Draft(block([3, 2, 1], 2, [
+    variety("Cox", 1, [1]),
+    variety("Gala", 4, []),
+    variety("Fuji", 0, []),
+  ]))
   for at, tree in [0, 0, 1, 1] { draft.set(at, tree) }
-  expect draft.score()
-    == Score { gaps: 1, barren: 1, short: 2, extra: 1, unplanted: 2, mixed_rows: 1, breaks: 2 }
+  draft.set(5, 2)
+  expect draft.score() == Score {
+    gaps: 1,
+    barren: 1,
+    short: 2,
+    last_resorts: 1,
+    extra: 2,
+    unplanted: 2,
+    mixed_rows: 1,
+    breaks: 2,
+  }
 }
 
 test "the running score matches a recount, and undoing restores it" (seed: u32) {

@@ -46,11 +46,20 @@ fn attempt(take layout: Draft, number: Int) -> Draft {
   layout
 }
 
-// Pollen comes first, and then meeting every target. After that, a mixed row weighs as much as one
-// wanted tree giving way to a pollen tree, so that several rows aren't broken up to save a tree.
-fn faults(layout: Draft) -> (Int, Int, Bool, Int) {
+// Pollen comes first, then meeting every target, and then doing so with few donors that have no
+// pollen themselves. After that, a mixed row weighs as much as one wanted tree giving way to a
+// pollen tree, so that several rows aren't broken up to save a tree.
+fn faults(layout: Draft) -> (Int, Int, Bool, Int, Int) {
   score = layout.score()
-  (score.gaps, score.barren, score.short > 0, score.short + score.extra + 2 * score.mixed_rows)
+  is_short = score.short > 0
+  last_resorts = if is_short { 0 } else { score.last_resorts }
+  (
+    score.gaps,
+    score.barren,
+    is_short,
+    last_resorts,
+    score.short + score.extra + 2 * score.mixed_rows,
+  )
 }
 
 // Returns the best of several attempts. A large orchard gets fewer of them.
@@ -58,7 +67,7 @@ fn search(site: Orchard, attempts: Int) -> Draft {
   blank = Draft(site)
   var best = attempt(blank, 0), work = best.work
   for number in 1..attempts {
-    if work > max_retry_work or faults(best) == (0, 0, false, 0) { break }
+    if work > max_retry_work or faults(best) == (0, 0, false, 0, 0) { break }
     layout = attempt(blank, number)
     work += layout.work
     if (faults(layout), layout.score()) < (faults(best), best.score()) { best = layout }

@@ -26,7 +26,7 @@ fn candidates(layout: Draft, gap: Size, edit rng: random.Rng) -> List<Candidate>
 }
 
 fn prospect_of(layout: Draft, planted: Candidate) -> Prospect {
-  if layout.needs[planted.variety] is :hopeless { return :never_covered }
+  if layout.needs[planted.variety] is :hopeless | :last_resort { return :never_covered }
   if layout.is_gap(planted.spot) { :needs_a_donor } else { :provided_for }
 }
 
