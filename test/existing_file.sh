@@ -25,5 +25,12 @@ is_refused() {
   [ $status -eq 2 ] && [ ! -s report ]
 }
 
-is_refused 'ln -s moved.csv existing.csv'
-is_read 'mv trees.csv Existing.csv'
+for name in existing.csv Existing.csv EXISTING.CSV; do
+  is_read "mv trees.csv $name"
+  is_read "ln -s trees.csv $name"
+  is_refused "ln -s moved.csv $name"
+  is_refused "ln -s moved/trees.csv $name"
+  is_refused "ln -s ../moved.csv $name"
+  is_refused "ln -s $name $name"
+  is_refused "mkdir $name"
+done
