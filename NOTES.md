@@ -40,6 +40,8 @@
 - `*` marks a new tree that's a donor to some tree, and has none of its own variety beside it in its
   row. If it isn't covered itself, the grid shows `!` and only the list shows `*`.
 - Names match in any case, and columns that the program doesn't know are ignored.
+- There are taken to be no existing trees only if that sheet is blank, or the folder has nothing
+  called existing.csv, in capitals or not. One that can't be read, such as a broken link, is refused.
 - These are refused: rows that overlap, two trees in one spot, a name that's unknown or listed twice,
   a sheet that has text but not its headings, and a season whose dates span more than 183 days,
   which is taken for a mistyped year.

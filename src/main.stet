@@ -37,13 +37,22 @@ Options is cli.Cli {
 
 fn read_sheet(folder: Path, which: Sheet) -> Text { io.read_text("{folder}/{which.file_name}") }
 
+// The sheet is only absent if the folder doesn't list it, in any case. A failed read wouldn't show
+// that, since a broken link is reported as missing too.
+fn read_optional_sheet(folder: Path, which: Sheet) -> Text {
+  names = io.list_names(folder)
+  if names.has(which.file_name) { return read_sheet(folder, which) }
+  name = names.first_where(listed => listed.equals_no_case_ascii(which.file_name)) else return ""
+  io.read_text("{folder}/{name}")
+}
+
 fn read_sheets(folder: Path) -> Sheets {
   Sheets {
     rows: read_sheet(folder, :rows),
     varieties: read_sheet(folder, :varieties),
     bloom: read_sheet(folder, :bloom),
     pollination: read_sheet(folder, :pollination),
-    existing: read_sheet(folder, :existing) catch io.Error { reason: :missing, .. } { "" },
+    existing: read_optional_sheet(folder, :existing),
   }
 }
 
