@@ -90,3 +90,8 @@ test "mistakes in the dates and the table are named" {
   expect complaint(pollination: one_way + "Cox,Bramley;Gala")
     == `pollination.csv, line 3: "Gala" isn't in varieties.csv`
 }
+
+test "receivers typed in cells of their own aren't lost under the blank headings" {
+  expect complaint(pollination: "donor,pollinates,\nCox,Cox,Bramley\n")
+    == `pollination.csv, line 2: "Bramley" is in a column with no heading`
+}
