@@ -15,6 +15,16 @@ fn complaint(rows: Str = two_rows, existing: Str = "") -> Text {
   "accepted"
 }
 
+fn Sheets.text_of(self, which: sheet.Sheet) -> edit Text {
+  match which {
+    :varieties => @varieties
+    :bloom => @bloom
+    :pollination => @pollination
+    :rows => @rows
+    :existing => @existing
+  }
+}
+
 test "rows become spots, in centimetres" {
   site = read(sheets(two_rows, ""), 1500, 1)
   expect site.spots.map(spot => (spot.x, spot.y))
@@ -67,20 +77,33 @@ test "a sheet of existing trees may be blank, or have only its headings" {
   expect site.spots.all(spot => spot.existing is none)
 }
 
+test "in any sheet, a cell is only ignored if it's blank or under a heading" {
+  which = each(sheet.Sheet.all)
+  heading = each("", " ", "notes")
+  cell = each("", " ", "Gala")
+  is_in_front = each(true, false)
+  plain = sheets(two_rows, "West,2-3,Gala\n")
+  var widened = copy plain, text = ""
+  for at, line in plain.text_of(which).lines() {
+    added = if at == 0 { heading } else { cell }
+    text.add(if is_in_front { "{added},{line}\n" } else { "{line},{added}\n" })
+  }
+
+  widened.text_of(which) = text
+  if heading.is_blank() and not cell.is_blank() {
+    expect read(widened, 1500, 1) fails Mistake { line: 2, .. }
+  } else {
+    expect read(widened, 1500, 1) == read(plain, 1500, 1)
+  }
+}
+
 test "a damaged sheet is read or refused, and never panics" (
   which: sheet.Sheet,
   position: u16,
   new_byte: u8?,
 ) {
   var damaged = sheets(two_rows, "West,2-3,Gala\n")
-  edit text = match which {
-    :varieties => damaged.varieties
-    :bloom => damaged.bloom
-    :pollination => damaged.pollination
-    :rows => damaged.rows
-    :existing => damaged.existing
-  }
-
+  edit text = damaged.text_of(which)
   var bytes = copy text.bytes
   at = Int(position) % bytes.size
   if new_byte is some(byte) { bytes[at] = byte } else { bytes.truncate(at) }
