@@ -39,11 +39,11 @@
 - The map shows rows in order of x, and spots by their numbers. It isn't to scale.
 - `*` marks a new tree that's a donor to some tree, and has none of its own variety beside it in its
   row. If it isn't covered itself, the grid shows `!` and only the list shows `*`.
-- Names match in any case, and columns that the program doesn't know are ignored.
+- Names match in any case, and a column is ignored if the program doesn't know its heading.
 - There are taken to be no existing trees only if that sheet is blank, or the folder has nothing
   called existing.csv, in capitals or not. One that can't be read, such as a broken link, is refused.
 - These are refused: rows that overlap, two trees in one spot, a name that's unknown or listed twice,
-  a sheet that has text but not its headings, and a season whose dates span more than 183 days,
-  which is taken for a mistyped year.
+  a sheet that has text but not its headings, text in a column with no heading, two columns with one
+  heading, and a season whose dates span more than 183 days, which is taken for a mistyped year.
 - To keep memory and arithmetic in range, there may be 1,000,000 spots, and as many wanted trees of a
   variety. Spacing and reach go up to 10 km, and x and y up to 10,000 km either way.

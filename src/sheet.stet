@@ -40,10 +40,13 @@ pub fn records<T: csv.Csv + Owned>(
     while reader.next() {
       // Spreadsheets save an empty row as a line of commas.
       if reader.row.all(cell => cell.is_blank()) { continue }
-      found.push((Line { sheet, number: reader.line }, reader.decode<T>(options)))
+      line = Line { sheet, number: reader.line }
+      found.push((line, reader.decode<T>(options)))
+      refuse_stray_cells(headings, reader.row, line)
     }
   } catch e {
     fail match e {
+      Mistake(mistake) => mistake
       csv.ParseError(bad) => Mistake { sheet, line: bad.line, message: "{bad.kind.message()}" }
       csv.RecordError(bad) => Mistake {
         sheet,
@@ -63,6 +66,16 @@ pub fn records<T: csv.Csv + Owned>(
   }
 
   found
+}
+
+// A spreadsheet pads the headings out to its longest line, so a list that runs on into the next
+// cells looks like a column with no heading. It mustn't be lost in silence.
+fn refuse_stray_cells(headings: [Text], cells: [Text], line: Line) {
+  for at, cell in cells {
+    if headings[at].is_empty() and not cell.is_blank() {
+      fail line.mistake("\"{cell}\" is in a column with no heading")
+    }
+  }
 }
 
 // Names are printed in the report, so they can't be blank or move the cursor.
