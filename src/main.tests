@@ -115,3 +115,17 @@ test "bad input prints no plan" with scenarios {
     expect run_command("farm").exit_code == 2
   })
 }
+
+test "trees that there's no room for aren't blamed on pollen" with scenarios {
+  with_farm(() => {
+    write_file(
+      "farm/rows.csv",
+      "row,x,y,spacing,spots\nWest,0,0,3,3\nEast,4,0,3,3\nGate,90,0,3,1\n",
+    )
+    write_file("farm/varieties.csv", "variety,wanted\nCox,50\nGala,50\n")
+    ran = run_command("farm")
+    expect ran.exit_code == 1
+    expect ran.stdout.lines().filter(line => line.starts_with("WARNING"))
+      == ["WARNING: the plan leaves out 1 tree, for lack of pollen in the empty spots."]
+  })
+}
