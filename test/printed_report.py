@@ -194,9 +194,11 @@ def check_summary(farm, layout, text):
     if layout.uncovered:
         expected.append(f"WARNING: no pollen reaches {plural(len(layout.uncovered), 'tree')}.")
     if layout.is_short_with_room:
-        seen["short with room"] += 1
-        short = plural(sum(layout.short.values()), "tree")
-        expected.append(f"WARNING: the plan is {short} short, as they'd get no pollen in the empty spots.")
+        missing = sum(layout.short.values())
+        seen["more missing than would fit"] += missing > layout.empty
+        seen["fewer missing than would fit"] += missing < layout.empty
+        left_out = plural(min(missing, layout.empty), "tree")
+        expected.append(f"WARNING: the plan leaves out {left_out}, for lack of pollen in the empty spots.")
     assert text.strip().split("\n") == expected
 
 
@@ -347,7 +349,8 @@ for thing in [
     "symbols of 3",
     "later panel",
     "short",
-    "short with room",
+    "more missing than would fit",
+    "fewer missing than would fit",
     "extra",
     "more existing than wanted",
     "pollen tree",
