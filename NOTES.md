@@ -25,8 +25,8 @@
   how many each still lacks. If fewer are wanted, the spare spots stay empty.
 - A pollen tree takes a planting spot, so in a full orchard it displaces a wanted tree. The order
   shows both, as "extra" and "short".
-- If wanted trees are missing while spots are empty, the warning counts all that are missing, even
-  those that there would be no room for.
+- If wanted trees are missing while spots are empty, the warning counts only as many as would fit.
+  The order shows all that are short.
 - A variety that nothing can pollinate is still planted as wanted, and reported as not covered, since
   the likeliest cause is a gap in the table. Any other new tree is left out rather than planted
   without pollen, unless another tree depends on it.

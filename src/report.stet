@@ -64,9 +64,10 @@ fn summary(made: Plan) -> Text {
     text.add("WARNING: no pollen reaches {trees(uncovered_count(made))}.\n")
   }
 
-  if short_count(made) > 0 and empty_count(made) > 0 {
+  left_out = min(short_count(made), empty_count(made))
+  if left_out > 0 {
     text.add(
-      "WARNING: the plan is {trees(short_count(made))} short, as they'd get no pollen in the empty spots.\n"
+      "WARNING: the plan leaves out {trees(left_out)}, for lack of pollen in the empty spots.\n"
     )
   }
 
