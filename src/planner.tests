@@ -41,10 +41,21 @@ test "after all of its attempts, the search leaves nothing to trim" (seed: u32) 
   expect waste.find_wasted(Plan(site, search(site, max_attempts).trees)) is none
 }
 
+// Three varieties that pollinate one another only in a ring, with no tree in reach of more than
+// two.
+fn cramped_ring(seed: Int) -> Orchard {
+  var rng = random.new(seed)
+  block(
+    List.filled(rng.between(1, 3), rng.between(3, 10)),
+    3,
+    List.filled_by(3, id => variety("V{id}", rng.below(8), [(id + 1) % 3])),
+  )
+}
+
 test "a new tree that something suits goes without pollen only if another depends on it" (
   seed: u32,
 ) {
-  site = samples.awkward(seed)
+  site = if each(true, false) { samples.awkward(seed) } else { cramped_ring(seed) }
   made = lay_out(site, attempts: 2)
   trees = trees_of(made)
   uncovered = samples.model_uncovered(site, trees)
