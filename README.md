@@ -54,10 +54,10 @@ The folder holds CSV files in UTF-8, as a spreadsheet saves them. Copy `example`
 | rows.csv | `row,x,y,spacing,spots` | Rows are parallel. A row's spot 1 is at (`x`, `y`), and each next spot is `spacing` further along y. Lengths are metres, with up to two decimals |
 | varieties.csv | `variety,wanted,pollen_only` | `wanted` includes existing trees. A variety with 0 is only ordered for its pollen. `pollen_only` is optional: `yes` means that it needs no donor itself, as with a crab apple |
 | bloom.csv | `variety,season,first,last` | The first and last days in flower, as in `2024-04-18`. Name any seasons, such as `early` and `late`, and give every variety dates in each |
-| pollination.csv | `donor,pollinates` | `Cox,Bramley; Discovery` says that Cox's pollen works on those two. It says nothing about their pollen |
+| pollination.csv | `donor,pollinates` | `Cox,Bramley; Discovery` says that Cox's pollen works on those two, which share one cell. It says nothing about their pollen |
 | existing.csv | `row,spots,variety` | Optional. `spots` is a number or a range, as in `1-24`. For a tree outside the rows, add a row with one spot |
 
-An orchard can have a million spots, which takes up to about 20 seconds at the default reach. A few
+An orchard can have a million spots, which takes about half a minute at the default reach. A few
 thousand take a second or two. The time grows with the number of spots within reach of each.
 
 ## What's proved, and what's tested
@@ -85,6 +85,8 @@ These are only tested:
 - That extra trees aren't ordered just to pollinate one another, that a spot is left empty only if
   no missing tree would get pollen there, and that the same input gives the same plan.
 - That a new tree that some variety suits goes without pollen only if another tree depends on it.
+- That every wanted tree is planted in a block with twice the room that's needed, whatever the table
+  says, and that all of them are covered there if the table allows it.
 - How good the layout is. The search may miss the one with the fewest pollen trees or mixed rows, or
   the most wanted trees. In a cramped orchard, or where three varieties pollinate one another only in
   a ring, it may miss one that covers every tree. A test compares it with every possible layout of
