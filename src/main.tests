@@ -129,3 +129,31 @@ test "trees that there's no room for aren't blamed on pollen" with scenarios {
       == ["WARNING: the plan leaves out 1 tree, for lack of pollen in the empty spots."]
   })
 }
+
+test "a mistyped month doesn't make blooms seem to overlap" with scenarios {
+  with_farm(() => {
+    rows = List.filled_by(8, at => "{at + 1},{at * 4},0,1.5,40\n")
+    write_file("farm/rows.csv", "row,x,y,spacing,spots\n{rows.join("")}")
+    write_file(
+      "farm/varieties.csv",
+      "variety,wanted,pollen_only\nIdared,160,\nFuji,160,\nCrab,0,yes\n",
+    )
+    write_file(
+      "farm/pollination.csv",
+      "donor,pollinates\nIdared,Fuji\nFuji,Idared\nCrab,Idared; Fuji\n",
+    )
+    write_file(
+      "farm/bloom.csv",
+      """
+        variety,season,first,last
+        Idared,early,2024-04-12,2024-05-21
+        Fuji,early,2024-04-23,2024-05-03
+        Crab,early,2024-04-14,2024-04-30
+        """,
+    )
+    expect run_command("farm") == CommandResult {
+      exit_code: 2,
+      stderr: "orchard: bloom.csv, line 2: Idared would flower for 40 days, and the limit is 30, so check the months and years\n",
+    }
+  })
+}
