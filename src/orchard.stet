@@ -12,8 +12,11 @@ pub type Days = Int where 1 <= it <= 366
 // A position in `Orchard.varieties`.
 pub type VarietyId = Size
 
+// A longer bloom is taken for a mistyped month, which would make blooms seem to overlap.
+pub const max_bloom_days = 30
+
 // The first and last days in flower, as day numbers.
-pub data Bloom { first: i32, last: i32 } where first <= last
+pub data Bloom { first: i32, last: i32 } where 1 <= Int(last) - first + 1 <= max_bloom_days
 
 pub data Variety {
   name: Text,

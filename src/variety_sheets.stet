@@ -45,8 +45,8 @@ fn read_varieties(text: Str) -> Catalogue {
   Catalogue { varieties, names }
 }
 
-// One season's dates so far.
-data Season { name: Text, span: Bloom, blooms: Map<Size, Bloom> = Map() }
+// One season's dates so far. `first` and `last` are the earliest and latest days of any bloom.
+data Season { name: Text, first: i32, last: i32, blooms: Map<Size, Bloom> = Map() }
 
 fn Catalogue.read_bloom(edit self, text: Str) {
   var seasons = Map<Text, Season>()
@@ -55,18 +55,20 @@ fn Catalogue.read_bloom(edit self, text: Str) {
     if record.last < record.first { fail line.mistake("the last day is before the first") }
     bloom = Bloom { first: i32(record.first.day_number()), last: i32(record.last.day_number()) }
     key = unicode.name_key(record.season)
-    edit season = seasons.get_or_insert(key, Season { name: record.season, span: bloom })
+    edit season = seasons.get_or_insert(key, Season {
+      name: record.season,
+      first: bloom.first,
+      last: bloom.last,
+    })
+
     if season.blooms.has(id) {
       fail line.mistake("{record.variety} already has dates for the season \"{season.name}\"")
     }
 
     season.blooms[id] = bloom
-    season.span = Bloom {
-      first: min(season.span.first, bloom.first),
-      last: max(season.span.last, bloom.last),
-    }
-
-    if season.span.last - season.span.first > max_season_days {
+    season.first = min(season.first, bloom.first)
+    season.last = max(season.last, bloom.last)
+    if season.last - season.first > max_season_days {
       fail line.mistake(
         "the season \"{season.name}\" would last over half a year, so check the years"
       )

@@ -76,6 +76,31 @@ test "a season may span 183 days, whichever of its lines comes first" {
     == `bloom.csv, line 7: the season "mild" would last over half a year, so check the years`
 }
 
+test "on any line, a bloom of up to 30 days is read as typed, and a longer one is refused" (
+  start: u16,
+) {
+  days = each(1, 29, 30, 31, 32, 61, 183, 366, 3000)
+  chosen = each(0..4)
+  first = time.Date.from_day_number(Int(start))
+  var text = "variety,season,first,last\n"
+  lines = [("Cox", "early"), ("Crab", "early"), ("Cox", "late"), ("Crab", "late")]
+  for at, (name, season) in lines {
+    last = first.plus_days(if at == chosen { days - 1 } else { 0 }) else panic("it's before 9999")
+    text.add("{name},{season},{first},{last}\n")
+  }
+
+  // The limit holds for a variety that isn't wanted and needs no pollen, too.
+  varieties = "variety,wanted,pollen_only\nCox,10,\nCrab,0,yes\n"
+  if days <= 30 {
+    bloom = read(varieties, text, "").varieties[chosen % 2].blooms[chosen / 2]
+    expect (Int(bloom.first), Int(bloom.last)) == (Int(start), Int(start) + days - 1)
+  } else {
+    expect complaint(varieties, text, "")
+      == "bloom.csv, line {chosen + 2}: {lines[chosen].0} would flower for {days} days, "
+        + "and the limit is 30, so check the months and years"
+  }
+}
+
 test "mistakes in the dates and the table are named" {
   expect complaint(bloom: dates + "Cox,Late,2021-05-01,2021-05-02")
     == `bloom.csv, line 6: Cox already has dates for the season "late"`
