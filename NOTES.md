@@ -19,6 +19,7 @@
 4. My existing trees stay where they are, and I'm never sold one of them again.
 5. Every tree that's left without pollen is pointed out to me.
 6. I'm not sold a tree beyond my wanted counts unless some tree needs its pollen.
+7. No plan rests on a bloom of more than 30 days.
 
 ## Other rules
 - If more trees are wanted than there are free spots, the varieties share the spots in proportion to
@@ -43,7 +44,8 @@
 - There are taken to be no existing trees only if that sheet is blank, or the folder has nothing
   called existing.csv, in capitals or not. One that can't be read, such as a broken link, is refused.
 - These are refused: rows that overlap, two trees in one spot, a name that's unknown or listed twice,
-  a sheet that has text but not its headings, text in a column with no heading, two columns with one
-  heading, and a season whose dates span more than 183 days, which is taken for a mistyped year.
+  a sheet that has text but not its headings, text in a column with no heading, and two columns with
+  one heading.
+- A bloom that's too long is reported as that, even if it makes its season too long as well.
 - To keep memory and arithmetic in range, there may be 1,000,000 spots, and as many wanted trees of a
   variety. Spacing and reach go up to 10 km, and x and y up to 10,000 km either way.

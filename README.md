@@ -57,11 +57,17 @@ The folder holds CSV files in UTF-8, as a spreadsheet saves them. Copy `example`
 | pollination.csv | `donor,pollinates` | `Cox,Bramley; Discovery` says that Cox's pollen works on those two, which share one cell. It says nothing about their pollen |
 | existing.csv | `row,spots,variety` | Optional. `spots` is a number or a range, as in `1-24`. For a tree outside the rows, add a row with one spot |
 
+A bloom may last up to 30 days, counting its first and last. A longer one is refused, as it's likely
+to be a mistyped month. If yours really is longer, give its main 30 days. A season whose dates span
+more than 183 days is refused too. Other mistyped dates can't be detected, so check them yourself.
+
 An orchard can have a million spots, which takes about half a minute at the default reach. A few
 thousand take a second or two. The time grows with the number of spots within reach of each.
 
 ## What's proved, and what's tested
 These are proved of every plan, whatever layout the search proposes:
+- No bloom lasts more than 30 days. A pair of dates is refused just when it's backward or covers more
+  than that, and is otherwise taken as it stands.
 - A tree that's called covered has a donor: a different tree, listed as pollinating it in that
   direction, within reach, and in flower with it for long enough in every season.
 - A tree is recorded as uncovered exactly when it has no such donor and isn't `pollen_only`.
@@ -75,8 +81,9 @@ These are proved of every plan, whatever layout the search proposes:
 - A plan is judged to lack pollen exactly when a tree is uncovered, or when a wanted tree is missing
   and a spot is empty.
 
-The proofs start at the orchard that was read from the files, and stop at the plan in memory. They
-don't say that the plan is a good one, and one with no new trees would satisfy them.
+Apart from that check of a bloom's dates, the proofs start at the orchard that was read from the
+files, and they stop at the plan in memory. They don't say that the plan is a good one, and one with
+no new trees would satisfy them.
 
 These are only tested:
 - Reading the files, printing the report, and the exit code. On random orchards, a script reads back

@@ -2,10 +2,10 @@
 import csv
 import time
 import unicode
-import ./orchard { Bloom, TreeCount, Variety }
-import ./sheet { Mistake, Name, Names }
+import ./orchard { Bloom, TreeCount, Variety, max_bloom_days }
+import ./sheet { Line, Mistake, Name, Names }
 
-// A mistyped year would make a bloom overlap every other, so a season this long is refused.
+// A longer season is taken for a mistyped year, which would keep blooms from overlapping.
 const max_season_days = 183
 
 data VarietyRecord { variety: Name, wanted: TreeCount, pollen_only: Text? }
@@ -45,6 +45,27 @@ fn read_varieties(text: Str) -> Catalogue {
   Catalogue { varieties, names }
 }
 
+fn BloomRecord.bloom(self, line: Line) -> Bloom {
+  // Dates are refused just when they're backward or cover over 30 days, and are never altered.
+  claim succeeds == (0 <= time.days_between(@first, @last) < 30)
+  claim if succeeds {
+    result.first == @first.day_number() and result.last == @last.day_number()
+  }
+
+  first = i32(@first.day_number())
+  last = i32(@last.day_number())
+  days = Int(last) - first + 1
+  if days < 1 { fail line.mistake("the last day is before the first") }
+  if days > max_bloom_days {
+    fail line.mistake(
+      "{@variety} would flower for {days} days, and the limit is {max_bloom_days}, "
+        + "so check the months and years"
+    )
+  }
+
+  Bloom { first, last }
+}
+
 // One season's dates so far. `first` and `last` are the earliest and latest days of any bloom.
 data Season { name: Text, first: i32, last: i32, blooms: Map<Size, Bloom> = Map() }
 
@@ -52,8 +73,7 @@ fn Catalogue.read_bloom(edit self, text: Str) {
   var seasons = Map<Text, Season>()
   for (line, record) in sheet.records<BloomRecord>(:bloom, text) {
     id = @names.id(record.variety, line)
-    if record.last < record.first { fail line.mistake("the last day is before the first") }
-    bloom = Bloom { first: i32(record.first.day_number()), last: i32(record.last.day_number()) }
+    bloom = record.bloom(line)
     key = unicode.name_key(record.season)
     edit season = seasons.get_or_insert(key, Season {
       name: record.season,

@@ -76,6 +76,13 @@ test "a season may span 183 days, whichever of its lines comes first" {
     == `bloom.csv, line 7: the season "mild" would last over half a year, so check the years`
 }
 
+test "a leap day counts toward a bloom's 30 days" {
+  bloom = "variety,season,first,last\nCox,a,2024-02-10,2024-03-10\nBramley,a,2024-03-08,2024-03-18"
+  expect complaint(bloom: bloom) == "accepted"
+  expect complaint(bloom: bloom.replace("03-10", "03-11")).contains("Cox would flower for 31 days")
+  expect complaint(bloom: bloom.replace("03-10", "03-11").replace("2024", "2023")) == "accepted"
+}
+
 test "on any line, a bloom of up to 30 days is read as typed, and a longer one is refused" (
   start: u16,
 ) {
@@ -109,7 +116,10 @@ test "mistakes in the dates and the table are named" {
   expect complaint(bloom: dates + "Cox,mild,2020-04-01,2020-04-31")
     == "bloom.csv, line 6: last: must be a date, such as 2026-01-02"
   expect complaint(bloom: dates.replace("2024-04-20", "2025-04-20"))
-    == `bloom.csv, line 2: the season "early" would last over half a year, so check the years`
+    == "bloom.csv, line 2: Cox would flower for 376 days, and the limit is 30, "
+      + "so check the months and years"
+  expect complaint(bloom: dates.replace("2024-04-10,2024-04-20", "2025-04-10,2025-04-20"))
+    == `bloom.csv, line 3: the season "early" would last over half a year, so check the years`
   expect complaint(pollination: "Cox,Bramley\n")
     == "pollination.csv, line 1: donor: there's no column with this name"
   expect complaint(pollination: one_way + "Cox,Bramley;Gala")
