@@ -157,3 +157,19 @@ test "a mistyped month doesn't make blooms seem to overlap" with scenarios {
     }
   })
 }
+
+fn misnamed(name: Str) -> CommandResult {
+  CommandResult {
+    exit_code: 2,
+    stderr: "orchard: existing.csv: it's missing, but the folder has \"{name}\", "
+      + "so save that as existing.csv or move it out of the folder\n",
+  }
+}
+
+test "existing trees in a misnamed file aren't ordered again" with scenarios {
+  name = each("existing.csv.csv", "existing.xlsx")
+  with_farm(() => {
+    write_file("farm/{name}", "row,spots,variety\nWest,2,Gala\n")
+    expect run_command("farm") == misnamed(name)
+  })
+}
