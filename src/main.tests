@@ -1,4 +1,5 @@
 // These tests run the real main on a simulated machine.
+import random
 import server/scenarios { CommandResult, run_command, write_file }
 
 const dates = """
@@ -171,5 +172,53 @@ test "existing trees in a misnamed file aren't ordered again" with scenarios {
   with_farm(() => {
     write_file("farm/{name}", "row,spots,variety\nWest,2,Gala\n")
     expect run_command("farm") == misnamed(name)
+  })
+}
+
+// Names that begin with "existing" but aren't existing.csv, in byte order.
+const near_misses: List<Text> = [
+  "EXISTING-trees.xlsx",
+  "Existing trees.csv",
+  "eXiStInG.CSV.bak",
+  "existing",
+  "existing (10).csv",
+  "existing (2).csv",
+  "existing.csv ",
+  "existing.csv.csv",
+  "existing.txt",
+  "existingtrees.csv",
+  "existingé.csv",
+]
+
+const other_names: List<Text> = [
+  "existin.csv", "old existing.csv", ".existing.csv", "e", "rows.bak",
+]
+
+test "whatever is in the folder, existing.csv alone is read, or the first near miss is named" (
+  seed: u32,
+) with scenarios {
+  var rng = random.new(seed)
+  share = rng.float() * rng.float()
+  strays = near_misses.filter(_ => rng.chance(share))
+  clutter = strays + other_names.filter(_ => rng.chance(0.5))
+  has_sheet = each(false, true)
+  name = ["existing.csv", "Existing.csv", "EXISTING.CSV"][rng.below(3)]
+  is_blank = rng.chance(0.3)
+  with_farm(() => {
+    if has_sheet {
+      write_file("farm/{name}", if is_blank { "" } else { "row,spots,variety\nWest,2,Gala\n" })
+    }
+
+    for other in rng.sample(clutter, clutter.size) {
+      write_file("farm/{other}", "row,spots,variety\nEast,1-3,Cox\n")
+    }
+
+    ran = run_command("farm")
+    if not has_sheet and strays.first() is some(first) {
+      expect ran == misnamed(first)
+    } else {
+      expect ran.exit_code == 0
+      expect ran.stdout.contains(" new, {Int(has_sheet and not is_blank)} existing")
+    }
   })
 }
