@@ -20,6 +20,8 @@
 5. Every tree that's left without pollen is pointed out to me.
 6. I'm not sold a tree beyond my wanted counts unless some tree needs its pollen.
 7. No plan rests on a bloom of more than 30 days.
+8. If my folder has something whose name begins with "existing", either my existing.csv is read or
+   I'm told why there's no plan.
 
 ## Other rules
 - If more trees are wanted than there are free spots, the varieties share the spots in proportion to
@@ -41,8 +43,10 @@
 - `*` marks a new tree that's a donor to some tree, and has none of its own variety beside it in its
   row. If it isn't covered itself, the grid shows `!` and only the list shows `*`.
 - Names match in any case, and a column is ignored if the program doesn't know its heading.
-- There are taken to be no existing trees only if that sheet is blank, or the folder has nothing
-  called existing.csv, in capitals or not. One that can't be read, such as a broken link, is refused.
+- An existing.csv that can't be read, such as a broken link, is refused. If it's there in several
+  cases of letters, the one in small letters is read, or else the first in byte order.
+- With no existing.csv, a name that begins with "existing" is refused in capitals or not, even if it's
+  a folder or a link. Of several, the message gives the first in byte order.
 - These are refused: rows that overlap, two trees in one spot, a name that's unknown or listed twice,
   a sheet that has text but not its headings, text in a column with no heading, and two columns with
   one heading.

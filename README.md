@@ -57,6 +57,11 @@ The folder holds CSV files in UTF-8, as a spreadsheet saves them. Copy `example`
 | pollination.csv | `donor,pollinates` | `Cox,Bramley; Discovery` says that Cox's pollen works on those two, which share one cell. It says nothing about their pollen |
 | existing.csv | `row,spots,variety` | Optional. `spots` is a number or a range, as in `1-24`. For a tree outside the rows, add a row with one spot |
 
+The name existing.csv may be in capitals or not. If it's there, even blank, it alone is read, so a
+backup beside it does no harm. If it isn't, but something else in the folder has a name that begins
+with "existing", such as existing.csv.csv or Existing.xlsx, you're told so and get no plan. A file by
+any other name isn't noticed, and its trees would be ordered again.
+
 A bloom may last up to 30 days, counting its first and last. A longer one is refused, as it's likely
 to be a mistyped month. If yours really is longer, give its main 30 days. A season whose dates span
 more than 183 days is refused too. Other mistyped dates can't be detected, so check them yourself.
@@ -89,6 +94,8 @@ These are only tested:
 - Reading the files, printing the report, and the exit code. On random orchards, a script reads back
   the summary, the warnings, the map and its marks, the planting list, the order and its notes, and
   the weakest spots, and checks them against the input files.
+- That a folder with anything whose name begins with "existing" gets no plan unless its existing.csv
+  was read.
 - That extra trees aren't ordered just to pollinate one another, that a spot is left empty only if
   no missing tree would get pollen there, and that the same input gives the same plan.
 - That a new tree that some variety suits goes without pollen only if another tree depends on it.

@@ -6,7 +6,7 @@ import ./input { Distance, Sheets }
 import ./orchard { Days, TreeCount }
 import ./planner
 import ./report
-import ./sheet { Sheet }
+import ./sheet { Mistake, Sheet }
 
 const exit_lacks_pollen: u8 = 1
 const exit_bad_input: u8 = 2
@@ -37,13 +37,23 @@ Options is cli.Cli {
 
 fn read_sheet(folder: Path, which: Sheet) -> Text { io.read_text("{folder}/{which.file_name}") }
 
-// The sheet is only absent if the folder doesn't list it, in any case. A failed read wouldn't show
-// that, since a broken link is reported as missing too.
-fn read_optional_sheet(folder: Path, which: Sheet) -> Text {
-  names = io.list_names(folder)
-  if names.has(which.file_name) { return read_sheet(folder, which) }
-  name = names.first_where(listed => listed.equals_no_case_ascii(which.file_name)) else return ""
-  io.read_text("{folder}/{name}")
+// There are no existing trees only if the folder lists nothing that begins with "existing", in any
+// case. A failed read wouldn't show that, since a broken link is reported as missing too.
+fn read_existing_sheet(folder: Path) -> Text {
+  file_name = Sheet.existing.file_name
+  names = io.list_names(folder).filter(name => name.lower_ascii().starts_with("existing"))
+  if names.has(file_name) { return read_sheet(folder, :existing) }
+  if names.first_where(listed => listed.equals_no_case_ascii(file_name)) is some(name) {
+    return io.read_text("{folder}/{name}")
+  }
+
+  // The listing's own order isn't byte order, if a name isn't UTF-8.
+  misnamed = names.min_by(name => system.raw_name_bytes(name)) else return ""
+  fail Mistake {
+    sheet: :existing,
+    message: "it's missing, but the folder has \"{misnamed}\", "
+      + "so save that as {file_name} or move it out of the folder",
+  }
 }
 
 fn read_sheets(folder: Path) -> Sheets {
@@ -52,7 +62,7 @@ fn read_sheets(folder: Path) -> Sheets {
     varieties: read_sheet(folder, :varieties),
     bloom: read_sheet(folder, :bloom),
     pollination: read_sheet(folder, :pollination),
-    existing: read_optional_sheet(folder, :existing),
+    existing: read_existing_sheet(folder),
   }
 }
 
@@ -62,7 +72,13 @@ fn complain(exit_code: u8, message: Str) -> u8 {
 
 fn main() -> u8 {
   options = cli.read<Options>("orchard") catch e { return cli.report(e) }
-  sheets = read_sheets(options.folder.path()) catch e { return complain(exit_bad_input, "{e}") }
+  sheets = read_sheets(options.folder.path()) catch e {
+    return match e {
+      io.Error(error) => complain(exit_bad_input, "{error}")
+      Mistake(mistake) => complain(exit_bad_input, mistake.describe())
+    }
+  }
+
   site = input.read(sheets, options.reach.units, options.overlap) catch mistake {
     return complain(exit_bad_input, mistake.describe())
   }
