@@ -222,3 +222,17 @@ test "whatever is in the folder, existing.csv alone is read, or the first near m
     }
   })
 }
+
+test "a crab under the heading pollen-only isn't reported as having no pollen" with scenarios {
+  with_farm(() => {
+    write_file("farm/rows.csv", "row,x,y,spacing,spots\n1,0,0,3,3\n")
+    write_file("farm/varieties.csv", "variety,wanted,Pollen-only\nGala,2,\nCrab,1,yes\n")
+    write_file("farm/bloom.csv", dates.replace("Cox", "Crab"))
+    write_file("farm/pollination.csv", "donor,pollinates\nCrab,Gala\n")
+    write_file("farm/existing.csv", "row,spots,variety\n1,1,Crab\n")
+    ran = run_command("farm")
+    expect ran.exit_code == 0
+    expect ran.stdout.contains("Covered: 2 of the 2 that need pollen.\n")
+    expect ran.stdout.contains("\n1    c G G\n")
+  })
+}
