@@ -110,3 +110,32 @@ test "a damaged sheet is read or refused, and never panics" (
   text = bytes.utf8_lossy()
   _ = read(damaged, 1500, 1) catch mistake { expect not mistake.message.is_empty() }
 }
+
+test "every column is found, in any case and with a hyphen or a space for an underscore" {
+  which = each(sheet.Sheet.all)
+  joiner = each("_", " ", "-")
+  is_in_capitals = each(true, false)
+  var plain = sheets(two_rows, "West,2-3,Gala\n")
+  plain.varieties = "variety,wanted,pollen_only\nCox,10,yes\nGala,3,\n"
+  (headings, lines) = plain.text_of(which).cut('\n')
+  spelled = headings.replace("_", joiner)
+  var respelled = copy plain
+  respelled.text_of(which) =
+    "{if is_in_capitals { spelled.upper_ascii() } else { spelled }}\n{lines else ""}"
+  expect read(respelled, 1500, 1) == read(plain, 1500, 1)
+}
+
+test "two spellings of one heading are refused, and other headings are ignored" {
+  (first, second) = each(("pollen", "only"), ("my", "notes"))
+  one = "{first}{each("_", " ", "-")}{second}"
+  other = "{first.upper_ascii()}{each("_", " ", "-")}{second}"
+  plain = sheets(two_rows, "")
+  expect read(
+    Sheets { ..plain, varieties: "variety,wanted,{one},{other}\nCox,10,,yes\nGala,3,,\n" },
+    1500,
+    1,
+  ) fails Mistake { sheet: :varieties, line: 1, .. }
+
+  varieties = "variety,wanted,{one}s,{other}-too\nCox,10,yes,yes\nGala,3,,\n"
+  expect read(Sheets { ..plain, varieties }, 1500, 1) == read(plain, 1500, 1)
+}
