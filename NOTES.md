@@ -42,14 +42,13 @@
 - The map shows rows in order of x, and spots by their numbers. It isn't to scale.
 - `*` marks a new tree that's a donor to some tree, and has none of its own variety beside it in its
   row. If it isn't covered itself, the grid shows `!` and only the list shows `*`.
-- Names match in any case, and a column is ignored if the program doesn't know its heading.
+- Names match in any case.
 - An existing.csv that can't be read, such as a broken link, is refused. If it's there in several
   cases of letters, the one in small letters is read, or else the first in byte order.
 - With no existing.csv, a name that begins with "existing" is refused in capitals or not, even if it's
   a folder or a link. Of several, the message gives the first in byte order.
 - These are refused: rows that overlap, two trees in one spot, a name that's unknown or listed twice,
-  a sheet that has text but not its headings, text in a column with no heading, and two columns with
-  one heading.
+  a sheet that has text but not its headings, and text in a column with no heading.
 - A bloom that's too long is reported as that, even if it makes its season too long as well.
 - To keep memory and arithmetic in range, there may be 1,000,000 spots, and as many wanted trees of a
   variety. Spacing and reach go up to 10 km, and x and y up to 10,000 km either way.

@@ -57,6 +57,10 @@ The folder holds CSV files in UTF-8, as a spreadsheet saves them. Copy `example`
 | pollination.csv | `donor,pollinates` | `Cox,Bramley; Discovery` says that Cox's pollen works on those two, which share one cell. It says nothing about their pollen |
 | existing.csv | `row,spots,variety` | Optional. `spots` is a number or a range, as in `1-24`. For a tree outside the rows, add a row with one spot |
 
+Headings may be in capitals or not, and a space or a hyphen counts as an underscore, so `Pollen only`
+and `pollen-only` both work. Two columns with one heading are refused, however each is spelled. A
+column with any other heading is ignored.
+
 The name existing.csv may be in capitals or not. If it's there, even blank, it alone is read, so a
 backup beside it does no harm. If it isn't, but something else in the folder has a name that begins
 with "existing", such as existing.csv.csv or Existing.xlsx, you're told so and get no plan. A file by

@@ -26,6 +26,7 @@ pub fn Line.mistake(self, message: Str) -> Mistake {
 }
 
 // Returns each record with its line. Columns are found by their headings, in any case or order.
+// A space or a hyphen in a heading counts as an underscore.
 pub fn records<T: csv.Csv + Owned>(
   sheet: Sheet,
   text: Str,
@@ -35,7 +36,7 @@ pub fn records<T: csv.Csv + Owned>(
   var found = List<(Line, T)>(), headings = List<Text>()
   {
     var reader = csv.named_reader(text, ',')
-    reader.rename_columns(name => name.trim().lower_ascii().replace(" ", "_"))
+    reader.rename_columns(name => name.trim().lower_ascii().replace(" ", "_").replace("-", "_"))
     headings = reader.names
     while reader.next() {
       // Spreadsheets save an empty row as a line of commas.
