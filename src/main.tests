@@ -223,16 +223,154 @@ test "whatever is in the folder, existing.csv alone is read, or the first near m
   })
 }
 
-test "a crab under the heading pollen-only isn't reported as having no pollen" with scenarios {
+const short_row_dates = """
+  variety,season,first,last
+  Gala,early,2024-04-20,2024-04-30
+  Fuji,early,2024-04-22,2024-05-02
+
+  """
+
+const standing_fuji = "row,spots,variety\n1,2,Fuji\n"
+
+// One row of three spots, for two Galas and a Fuji.
+fn with_short_row(scene: fn()) {
   with_farm(() => {
     write_file("farm/rows.csv", "row,x,y,spacing,spots\n1,0,0,3,3\n")
+    write_file("farm/varieties.csv", "variety,wanted\nGala,2\nFuji,1\n")
+    write_file("farm/bloom.csv", short_row_dates)
+    write_file("farm/pollination.csv", "donor,pollinates\nGala,Fuji\nFuji,Gala\n")
+    scene()
+  })
+}
+
+// Its report when the Fuji is standing, and the blooms overlap by this many days.
+fn short_row_report(days: Int) -> Text {
+  """
+    Reach: 15 m. Blooms overlap by at least 1 day in each season: early.
+    Spots: 2 new, 1 existing, 0 empty.
+    Whole rows: 0 of the 1 planted.
+    Covered: 3 of the 3 that need pollen.
+
+    PLANTING MAP
+    Row  1
+    1    G*f G*
+
+    G  Gala
+    F  Fuji
+
+    Capitals are new trees, and small letters are existing ones.
+    * single pollen tree   ! not covered   . empty spot
+
+    Row  Spots  Trees
+    1    1      plant 1 Gala *
+         2      keep 1 Fuji
+         3      plant 1 Gala *
+
+    NURSERY ORDER
+    Variety  Order  Existing  Wanted
+    Gala         2         0       2
+    Fuji         0         1       1
+    Total        2         1       3
+
+    WEAKEST SPOTS
+    Covered, with the least to spare:
+    Row  Spot  Variety  Donors  Overlap  Nearest
+    1       1  Gala          1   {days} days   3.00 m  Fuji, row 1, spot 2
+    1       3  Gala          1   {days} days   3.00 m  Fuji, row 1, spot 2
+    1       2  Fuji          2   {days} days   3.00 m  Gala, row 1, spot 1
+
+    """
+}
+
+test "a bloom of 30 days gets a plan, and one of 31 in a later season doesn't" with scenarios {
+  with_short_row(() => {
+    write_file("farm/existing.csv", standing_fuji)
+    write_file(
+      "farm/bloom.csv",
+      "variety,season,first,last\nGala,early,2024-02-10,2024-03-10\nFuji,early,2024-03-08,2024-03-18\n",
+    )
+    expect run_command("farm") == CommandResult { stdout: short_row_report(3) }
+
+    late = "Gala,late,2021-05-09,2021-05-19\nFuji,late,2021-05-01,2021-05-31\n"
+    write_file("farm/bloom.csv", short_row_dates + late)
+    expect run_command("farm") == CommandResult {
+      exit_code: 2,
+      stderr: "orchard: bloom.csv, line 5: Fuji would flower for 31 days, and the limit is 30, "
+        + "so check the months and years\n",
+    }
+  })
+}
+
+test "near misses stop the plan until there's an existing.csv, and are then ignored"
+    with scenarios {
+  with_short_row(() => {
+    write_file("farm/existing.txt", standing_fuji)
+    write_file("farm/EXISTING-trees.xlsx", "not a sheet\n")
+    expect run_command("farm") == misnamed("EXISTING-trees.xlsx")
+
+    write_file("farm/Existing.csv", standing_fuji)
+    write_file("farm/existing.csv.bak", "row,spots,variety\n1,1-3,Gala\n")
+    expect run_command("farm") == CommandResult { stdout: short_row_report(9) }
+  })
+}
+
+test "a crab under the heading pollen-only isn't reported as having no pollen" with scenarios {
+  with_short_row(() => {
     write_file("farm/varieties.csv", "variety,wanted,Pollen-only\nGala,2,\nCrab,1,yes\n")
-    write_file("farm/bloom.csv", dates.replace("Cox", "Crab"))
+    write_file(
+      "farm/bloom.csv",
+      "variety,season,first,last\nGala,early,2024-04-20,2024-04-30\nCrab,early,2024-04-12,2024-04-27\n",
+    )
     write_file("farm/pollination.csv", "donor,pollinates\nCrab,Gala\n")
     write_file("farm/existing.csv", "row,spots,variety\n1,1,Crab\n")
-    ran = run_command("farm")
-    expect ran.exit_code == 0
-    expect ran.stdout.contains("Covered: 2 of the 2 that need pollen.\n")
-    expect ran.stdout.contains("\n1    c G G\n")
+    expect run_command("farm") == CommandResult {
+      stdout: """
+        Reach: 15 m. Blooms overlap by at least 1 day in each season: early.
+        Spots: 2 new, 1 existing, 0 empty.
+        Whole rows: 0 of the 1 planted.
+        Covered: 2 of the 2 that need pollen.
+
+        PLANTING MAP
+        Row  1
+        1    c G G
+
+        G  Gala
+        C  Crab
+
+        Capitals are new trees, and small letters are existing ones.
+        * single pollen tree   ! not covered   . empty spot
+
+        Row  Spots  Trees
+        1    1      keep 1 Crab
+             2-3    plant 2 Gala
+
+        NURSERY ORDER
+        Variety  Order  Existing  Wanted
+        Gala         2         0       2
+        Crab         0         1       1
+        Total        2         1       3
+
+        WEAKEST SPOTS
+        Covered, with the least to spare:
+        Row  Spot  Variety  Donors  Overlap  Nearest
+        1       3  Gala          1   8 days   6.00 m  Crab, row 1, spot 1
+        1       2  Gala          1   8 days   3.00 m  Crab, row 1, spot 1
+
+        """,
+    }
+  })
+}
+
+test "a sheet with both pollen_only and pollen-only gets no plan" with scenarios {
+  with_short_row(() => {
+    write_file(
+      "farm/varieties.csv",
+      "variety,wanted,pollen_only,pollen-only\nGala,2,,yes\nFuji,1,,\n",
+    )
+    write_file("farm/existing.csv", standing_fuji)
+    expect run_command("farm") == CommandResult {
+      exit_code: 2,
+      stderr: "orchard: varieties.csv, line 1: two columns have the same name\n",
+    }
   })
 }
