@@ -1,15 +1,7 @@
 # Notes
 
 ## Open questions about the spec
-- **Must one donor serve in every season?** The program says yes. A tree with one neighbour for early
-  springs and another for late ones is not covered. This is the stricter of the two readings.
-- **Do the wanted counts include existing trees?** The program says yes, so only the difference is
-  ordered. The other reading would order more trees than the grower may have meant.
-- **Can a tree be its own donor?** The program says no. A variety that's listed as pollinating itself
-  still needs a second tree within reach.
-- **Which comes first, the wanted counts or whole rows?** Mostly the counts: a row is split to meet
-  them. But between two layouts, one more mixed row weighs as much as one wanted tree giving way to
-  a pollen tree.
+None.
 
 ## Rules that must always hold
 1. A tree is called covered only if one other tree is compatible with it, is within reach, and blooms
@@ -24,6 +16,16 @@
    I'm told why there's no plan.
 
 ## Other rules
+- One donor must serve in every season. A tree with one neighbour for early springs and another for
+  late ones is not covered.
+- Wanted counts include existing trees, so only the difference is ordered.
+- A tree is never its own donor. A variety that's listed as pollinating itself still needs a second
+  tree within reach.
+- Wanted counts come before whole rows, so a row is split to meet them. But between two layouts, one
+  more mixed row weighs as much as one wanted tree giving way to a pollen tree.
+- Where a wanted variety's only donor gets no pollen itself, that donor is ordered, and reported as
+  not covered. Where another donor can be covered, it's preferred.
+- A cramped ring of three varieties may leave a tree uncovered, so long as that's reported.
 - If more trees are wanted than there are free spots, the varieties share the spots in proportion to
   how many each still lacks. If fewer are wanted, the spare spots stay empty.
 - A pollen tree takes a planting spot, so in a full orchard it displaces a wanted tree. The order
@@ -33,8 +35,6 @@
 - A variety that nothing can pollinate is still planted as wanted, and reported as not covered, since
   the likeliest cause is a gap in the table. Any other new tree is left out rather than planted
   without pollen, unless another tree depends on it.
-- If a wanted variety's only source of pollen is a variety that nothing can pollinate, pollen trees of
-  that are ordered, and reported as not covered. Where another donor can be covered, it's preferred.
 - Covered trees rank as weaker with fewer donors, then a shorter overlap, and then a further nearest
   donor. The overlap shown is the best donor's in its worst season, and that may not be the nearest.
 - A donor exactly at the reach counts, and so do the first and last days of a bloom.

@@ -46,6 +46,9 @@ It exits with 0 if every tree that needs pollen is covered. It exits with 1, aft
 report, if some tree isn't, or if wanted trees were left out because the empty spots get no pollen.
 A mistake in the input gives 2, and output that couldn't be written gives 3.
 
+In a cramped orchard where three varieties pollinate one another only in a ring, the plan may leave a
+tree uncovered that another layout would cover. It's reported like any other, with exit code 1.
+
 ## The input
 The folder holds CSV files in UTF-8, as a spreadsheet saves them. Copy `example` to start.
 
