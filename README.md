@@ -78,8 +78,8 @@ thousand take a second or two. The time grows with the number of spots within re
 
 ## What's proved, and what's tested
 These are proved of every plan, whatever layout the search proposes:
-- No bloom lasts more than 30 days. A pair of dates is refused just when it's backward or covers more
-  than that, and is otherwise taken as it stands.
+- No bloom lasts more than 30 days. The check of one bloom's dates refuses them just when they're
+  backward or cover more than that, and never alters them.
 - A tree that's called covered has a donor: a different tree, listed as pollinating it in that
   direction, within reach, and in flower with it for long enough in every season.
 - A tree is recorded as uncovered exactly when it has no such donor and isn't `pollen_only`.
