@@ -10,10 +10,15 @@ None.
 3. The nursery order has exactly the new trees on the map.
 4. My existing trees stay where they are, and I'm never sold one of them again.
 5. Every tree that's left without pollen is pointed out to me.
-6. I'm not sold a tree beyond my wanted counts unless some tree needs its pollen.
+6. I'm not sold a tree beyond my wanted counts unless, without it, some tree would be uncovered or
+   would go from backed up to at risk.
 7. No plan rests on a bloom of more than 30 days.
 8. If my folder has something whose name begins with "existing", either my existing.csv is read or
    I'm told why there's no plan.
+9. A tree is called backed up only if it would still be covered after losing any one other tree, or
+   under `variety` any one variety's pollen.
+10. Every tree at risk is pointed out to me.
+11. Asking for a backup never leaves more trees uncovered than the same orchard gets with none.
 
 ## Other rules
 - One donor must serve in every season. A tree with one neighbour for early springs and another for
@@ -35,13 +40,21 @@ None.
 - A variety that nothing can pollinate is still planted as wanted, and reported as not covered, since
   the likeliest cause is a gap in the table. Any other new tree is left out rather than planted
   without pollen, unless another tree depends on it.
+- Cover comes first, then having few trees at risk, and then the other aims. Backups come from whole
+  rows where they can, and else from single pollen trees, which may displace wanted ones.
+- A wanted tree is never left out just because it would be at risk.
+- No extra tree is ordered as a backup if it would go uncovered itself, or if as many trees would be
+  at risk with it as without, counting itself.
+- The words of `--backup` are in small letters. Only the sheet's may be in capitals. A pollen-only
+  variety's cell is checked like any other, and then has no effect.
+- The report speaks of backups if any listed variety needs one, even one with no trees.
 - Covered trees rank as weaker with fewer donors, then a shorter overlap, and then a further nearest
   donor. The overlap shown is the best donor's in its worst season, and that may not be the nearest.
 - A donor exactly at the reach counts, and so do the first and last days of a bloom.
 - The same input always gives the same plan.
 - The map shows rows in order of x, and spots by their numbers. It isn't to scale.
 - `*` marks a new tree that's a donor to some tree, and has none of its own variety beside it in its
-  row. If it isn't covered itself, the grid shows `!` and only the list shows `*`.
+  row. If it's uncovered or at risk itself, the grid shows `!` or `?`, and only the list shows `*`.
 - Names match in any case.
 - An existing.csv that can't be read, such as a broken link, is refused. If it's there in several
   cases of letters, the one in small letters is read, or else the first in byte order.
