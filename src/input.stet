@@ -1,6 +1,6 @@
 // Reads the rows and the existing trees, and puts all of the sheets together as an Orchard.
 import csv
-import ./orchard { Days, Length, Orchard, max_spots }
+import ./orchard { Backup, Days, Length, Orchard, max_spots }
 import ./sheet { Line, Mistake, Name, Names }
 import ./variety_sheets
 
@@ -18,8 +18,13 @@ data ExistingRecord { row: Name, spots: Text, variety: Name }
 RowRecord is csv.Csv
 ExistingRecord is csv.Csv
 
-pub fn read(sheets: Sheets, reach: Length, min_overlap: Days) -> Orchard {
-  catalogue = variety_sheets.read(sheets.varieties, sheets.bloom, sheets.pollination)
+pub fn read(
+  sheets: Sheets,
+  reach: Length,
+  min_overlap: Days,
+  usual_backup: Backup = :unneeded,
+) -> Orchard {
+  catalogue = variety_sheets.read(sheets.varieties, sheets.bloom, sheets.pollination, usual_backup)
   var site = Orchard {
     seasons: catalogue.seasons,
     varieties: catalogue.varieties,

@@ -1,9 +1,9 @@
-// orchard FOLDER [--reach METRES] [--overlap DAYS] [--weakest N]
+// orchard FOLDER [--reach METRES] [--overlap DAYS] [--weakest N] [--backup LOSS]
 import cli
 import io
 import system
 import ./input { Distance, Sheets }
-import ./orchard { Days, TreeCount }
+import ./orchard { Backup, Days, TreeCount }
 import ./planner
 import ./report
 import ./sheet { Mistake, Sheet }
@@ -17,22 +17,24 @@ const exit_output_lost: u8 = 3
 //
 // FOLDER holds these CSV files, with these headings:
 //   rows.csv         row,x,y,spacing,spots
-//   varieties.csv    variety,wanted (and pollen_only, if you like)
+//   varieties.csv    variety,wanted (and pollen_only and backup, if you like)
 //   bloom.csv        variety,season,first,last
 //   pollination.csv  donor,pollinates
 //   existing.csv     row,spots,variety (only if there are trees already)
 data Options {
   folder: cli.File,
-  reach: Distance = 15,     // how far a donor may be from a tree
-  overlap: Days = 1,        // how long two blooms must overlap in each season
-  weakest: TreeCount = 10,  // how many of the weakest covered trees to list
+  reach: Distance = 15,        // how far a donor may be from a tree
+  overlap: Days = 1,           // how long two blooms must overlap in each season
+  weakest: TreeCount = 10,     // how many of the weakest covered trees to list
+  backup: Backup = :unneeded,  // the loss that each tree's pollen must survive
 }
 
 Options is cli.Cli {
   folder as "FOLDER",
   reach as "--reach METRES",
   overlap as "--overlap DAYS",
-  weakest as "--weakest N"
+  weakest as "--weakest N",
+  backup as "--backup LOSS"
 }
 
 fn read_sheet(folder: Path, which: Sheet) -> Text { io.read_text("{folder}/{which.file_name}") }
@@ -79,7 +81,7 @@ fn main() -> u8 {
     }
   }
 
-  site = input.read(sheets, options.reach.units, options.overlap) catch mistake {
+  site = input.read(sheets, options.reach.units, options.overlap, options.backup) catch mistake {
     return complain(exit_bad_input, mistake.describe())
   }
 

@@ -374,3 +374,32 @@ test "a sheet with both pollen_only and pollen-only gets no plan" with scenarios
     }
   })
 }
+
+test "a backup that isn't one of the three words gets no plan" with scenarios {
+  with_farm(() => {
+    expect run_command("farm --backup {each("yes", "unneeded", "Tree")}") == CommandResult {
+      exit_code: 2,
+      stderr: "orchard: --backup has to be one of none, tree, variety (see --help)\n",
+    }
+
+    write_file("farm/varieties.csv", "variety,wanted,pollen_only,backup\nCox,3,,yes\nGala,0,yes,\n")
+    expect run_command("farm") == CommandResult {
+      exit_code: 2,
+      stderr: "orchard: varieties.csv, line 2: backup: must be none, tree, variety or empty\n",
+    }
+  })
+}
+
+test "if no variety needs a backup, the answer is the same as without the option" with scenarios {
+  with_farm(() => {
+    write_file("farm/varieties.csv", "variety,wanted,pollen_only\nCox,5,\nGala,0,yes\n")
+    plain = run_command("farm")
+    expect run_command("farm --backup none") == plain
+
+    write_file(
+      "farm/varieties.csv",
+      "variety,wanted,pollen_only,backup\nCox,5,,none\nGala,0,yes,tree\n",
+    )
+    expect run_command("farm --backup {each("none", "tree", "variety")}") == plain
+  })
+}

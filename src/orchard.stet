@@ -1,4 +1,5 @@
 // What the grower supplies, and the rules for when one tree can pollinate another.
+import cli
 
 // Positions are whole centimetres, so that a tree exactly at the edge of reach is judged exactly.
 // The ranges only keep the arithmetic from overflowing.
@@ -18,12 +19,25 @@ pub const max_bloom_days = 30
 // The first and last days in flower, as day numbers.
 pub data Bloom { first: i32, last: i32 } where 1 <= Int(last) - first + 1 <= max_bloom_days
 
+// The loss that a tree's pollen has to survive: none, any one tree, or any one variety.
+pub type Backup = unneeded | tree | variety
+
+pub Backup is cli.Cli { unneeded as "none" }
+
 pub data Variety {
   name: Text,
   wanted: TreeCount,             // This includes the trees that are already there.
   is_pollen_only: Bool = false,  // It isn't grown for fruit, so it needs no donor.
   blooms: List<Bloom> = [],      // One for each season.
   pollinates: List<VarietyId> = [],
+  backup: Backup = :unneeded,  // What the grower asked for. See `needed_backup`.
+}
+
+pub fn Variety.needed_backup(self) -> Backup {
+  // The claims about backups lean on this function, so it has its own.
+  claim if @is_pollen_only { result is :unneeded } else { result == @backup }
+
+  if @is_pollen_only { :unneeded } else { @backup }
 }
 
 // Rows are parallel. Each stands at `x`, and runs from `y` toward larger values of y. Its spots are
@@ -40,6 +54,10 @@ pub data Orchard {
   spots: List<Spot> = [],
   reach: Length,
   min_overlap: Days = 1,
+}
+
+pub fn Orchard.needs_backup(self) -> Bool {
+  @varieties.any(variety => variety.needed_backup() is not :unneeded)
 }
 
 pub fn Row.end(self) -> Int { @first + @size }

@@ -2,13 +2,13 @@
 import csv
 import time
 import unicode
-import ./orchard { Bloom, TreeCount, Variety, max_bloom_days }
+import ./orchard { Backup, Bloom, TreeCount, Variety, max_bloom_days }
 import ./sheet { Line, Mistake, Name, Names }
 
 // A longer season is taken for a mistyped year, which would keep blooms from overlapping.
 const max_season_days = 183
 
-data VarietyRecord { variety: Name, wanted: TreeCount, pollen_only: Text? }
+data VarietyRecord { variety: Name, wanted: TreeCount, pollen_only: Text?, backup: Text? }
 data BloomRecord { variety: Name, season: Name, first: time.Date, last: time.Date }
 data PollinationRecord { donor: Name, pollinates: Text? }
 VarietyRecord is csv.Csv
@@ -17,16 +17,22 @@ PollinationRecord is csv.Csv
 
 pub data Catalogue { varieties: List<Variety>, names: Names, seasons: List<Text> = [] }
 
-pub fn read(varieties: Str, bloom: Str, pollination: Str) -> Catalogue {
-  var catalogue = read_varieties(varieties)
+// `usual_backup` is for the varieties that don't name their own.
+pub fn read(
+  varieties: Str,
+  bloom: Str,
+  pollination: Str,
+  usual_backup: Backup = :unneeded,
+) -> Catalogue {
+  var catalogue = read_varieties(varieties, usual_backup)
   catalogue.read_bloom(bloom)
   catalogue.read_pollination(pollination)
   catalogue
 }
 
-fn read_varieties(text: Str) -> Catalogue {
+fn read_varieties(text: Str, usual_backup: Backup) -> Catalogue {
   var varieties = List<Variety>(), names = Names(:varieties)
-  for (line, record) in sheet.records<VarietyRecord>(:varieties, text, ["pollen_only"]) {
+  for (line, record) in sheet.records<VarietyRecord>(:varieties, text, ["pollen_only", "backup"]) {
     if record.variety.contains(";") { fail line.mistake("a variety's name can't have a semicolon") }
     is_pollen_only = match (record.pollen_only else "").lower_ascii() {
       "yes" => true
@@ -34,8 +40,16 @@ fn read_varieties(text: Str) -> Catalogue {
       else => fail line.mistake("pollen_only: must be yes, no or empty")
     }
 
+    backup: Backup = match (record.backup else "").lower_ascii() {
+      "" => usual_backup
+      "none" => :unneeded
+      "tree" => :tree
+      "variety" => :variety
+      else => fail line.mistake("backup: must be none, tree, variety or empty")
+    }
+
     names.add(record.variety, line)
-    varieties.push(Variety { name: record.variety, wanted: record.wanted, is_pollen_only })
+    varieties.push(Variety { name: record.variety, wanted: record.wanted, is_pollen_only, backup })
   }
 
   if varieties.is_empty() {

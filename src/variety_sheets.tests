@@ -61,6 +61,29 @@ test "mistakes in the varieties are named" {
     == "varieties.csv, line 2: pollen_only: must be yes, no or empty"
 }
 
+test "a variety's backup overrides the usual one, and a pollen-only variety needs none" {
+  usual = each(Backup.all)
+  (cell, expected) = each(
+    ("", usual),
+    (" ", usual),
+    ("none", Backup.unneeded),
+    ("NONE", Backup.unneeded),
+    ("Tree", Backup.tree),
+    (" variety ", Backup.variety),
+  )
+  varieties = "variety,wanted,pollen_only,Backup\nCox,10,yes,{cell}\nBramley,30,,{cell}\n"
+  expect read(varieties, dates, one_way, usual).varieties.map(kind => kind.needed_backup())
+    == [:unneeded, expected]
+  expect read(two_varieties, dates, one_way, usual).varieties.map(kind => kind.needed_backup())
+    == [usual, usual]
+}
+
+test "any other backup is refused, even for a pollen-only variety" {
+  cell = each("yes", "no", "trees", "unneeded", "2")
+  expect complaint("variety,wanted,pollen_only,backup\nCox,1,{each("", "yes")},{cell}")
+    == "varieties.csv, line 2: backup: must be none, tree, variety or empty"
+}
+
 test "a missing season is refused, and not assumed to overlap" {
   expect complaint(bloom: dates + "Cox,mild,2020-04-01,2020-04-09")
     == `bloom.csv: Bramley has no dates for the season "mild"`
