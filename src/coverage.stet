@@ -1,6 +1,6 @@
 // Judges which trees on a map have pollen. It shares no bookkeeping with the search for a layout.
 import ./nearby { Nearby }
-import ./orchard { Orchard, VarietyId }
+import ./orchard { Backup, Orchard, VarietyId }
 
 // What the map shows at one spot.
 pub type Cell = empty | existing(VarietyId) | new(VarietyId)
@@ -16,11 +16,20 @@ pub fn Cell.variety(self) -> VarietyId? {
   }
 }
 
+// Whether a covered tree has the backup that its variety needs.
+pub type Reserve = not_needed | at_risk | backed_up
+
 // `nearest` is the spot of the closest donor. `days` is how long the best donor's bloom overlaps
 // the tree's, in that donor's worst season.
-pub data Supply { donors: Size, nearest: Size, days: Int }
+pub data Supply { donors: Size, nearest: Size, days: Int, reserve: Reserve }
 
 pub type Standing = no_tree | needs_no_pollen | uncovered | covered(Supply)
+
+pub fn Standing.is_at_risk(self) -> Bool { self is :covered(supply) and supply.reserve is :at_risk }
+
+pub fn Standing.is_backed_up(self) -> Bool {
+  self is :covered(supply) and supply.reserve is :backed_up
+}
 
 // The tree at `donor` is a different tree from the one at `receiver`, is compatible with it, is
 // within reach, and flowers with it in every season.
@@ -49,6 +58,7 @@ pub spec fn is_earned(standing: Standing, site: Orchard, cells: [Cell], at: Int)
       and supply.donors == donor_count(site, cells, at)
       and none_is_nearer(supply.nearest, site, cells, at)
       and is_best_overlap(supply.days, site, cells, at)
+      and supply.reserve == true_reserve(site, cells, at)
   }
 }
 
@@ -82,6 +92,36 @@ pub spec fn gives_pollen_for(days: Int, site: Orchard, cells: [Cell], donor: Int
     and cells[donor].variety() is some(giving)
     and cells[at].variety() is some(taking)
     and orchard.always_flower_together(site, giving, taking, days)
+}
+
+pub spec fn backup_for(site: Orchard, cells: [Cell], at: Int) -> Backup {
+  if 0 <= at < cells.size and cells[at].variety() is some(id) and id < site.varieties.size {
+    site.varieties[id].needed_backup()
+  } else {
+    :unneeded
+  }
+}
+
+// These are two donors of the tree at `at`, and of two varieties if that's the backup it needs.
+pub spec fn is_backup_pair(site: Orchard, cells: [Cell], a: Int, b: Int, at: Int) -> Bool {
+  gives_pollen(site, cells, a, at)
+    and gives_pollen(site, cells, b, at)
+    and match backup_for(site, cells, at) {
+      :unneeded => false
+      :tree => a != b
+      :variety => cells[a].variety() != cells[b].variety()
+    }
+}
+
+pub spec fn has_backup(site: Orchard, cells: [Cell], at: Int) -> Bool {
+  any a in 0..cells.size {
+    any b in 0..cells.size { is_backup_pair(site, cells, a, b, at) }
+  }
+}
+
+pub spec fn true_reserve(site: Orchard, cells: [Cell], at: Int) -> Reserve {
+  if backup_for(site, cells, at) is :unneeded { return :not_needed }
+  if has_backup(site, cells, at) { :backed_up } else { :at_risk }
 }
 
 pub fn is_donor(site: Orchard, cells: [Cell], donor: Size, receiver: Size) -> Bool {
@@ -127,6 +167,24 @@ proof fn counts_each_once(found: [Int], end: Int, passes: fn(Int) -> Bool) {
   pigeonhole(expected, number => number, found)
 }
 
+// Returns the reserve that the tree at `at` has from just these of its donors.
+pub fn reserve_from(donors: [Size], site: Orchard, cells: [Cell], at: Size) -> Reserve {
+  proved require every donor in donors { gives_pollen(site, cells, donor, at) }
+  claim (result is :not_needed) == (backup_for(site, cells, at) is :unneeded)
+  claim (result is :backed_up) == any a in donors {
+    any b in donors { is_backup_pair(site, cells, a, b, at) }
+  }
+
+  variety = cells[at].variety() else return :not_needed
+  has_two = match site.varieties[variety].needed_backup() {
+    :unneeded => return :not_needed
+    :tree => donors.any(donor => donor != donors[0])
+    :variety => donors.any(donor => cells[donor].variety() != cells[donors[0]].variety())
+  }
+
+  if has_two { :backed_up } else { :at_risk }
+}
+
 fn standing_at(site: Orchard, near: Nearby, cells: [Cell], at: Size) -> Standing {
   proved require identical(near.spots, site.spots) and near.reach == site.reach
   claim is_earned(result, site, cells, at)
@@ -149,7 +207,12 @@ fn standing_at(site: Orchard, near: Nearby, cells: [Cell], at: Size) -> Standing
     days = max(days, site.shortest_overlap(giving, variety))
   }
 
-  :covered(Supply { donors: donors.size, nearest, days })
+  :covered(Supply {
+    donors: donors.size,
+    nearest,
+    days,
+    reserve: reserve_from(donors, site, cells, at),
+  })
 }
 
 // Returns the standing of each spot.

@@ -7,7 +7,7 @@ test "a donor covers a tree within reach, and gets nothing back" {
   expect survey(site, [:existing(0), :empty, :new(1), :new(1), :empty]) == [
     :uncovered,
     :no_tree,
-    :covered(Supply { donors: 1, nearest: 0, days: 11 }),
+    :covered(Supply { donors: 1, nearest: 0, days: 11, reserve: :not_needed }),
     :uncovered,
     :no_tree,
   ]
@@ -47,5 +47,37 @@ test "the survey finds every donor that the model does" (seed: u32) {
       shortest = orchard.squared_distance(here, site.spots[supply.nearest])
       expect donors.all(donor => orchard.squared_distance(here, site.spots[donor]) >= shortest)
     }
+  }
+}
+
+test "two donors of one variety are a backup for a tree, but not for a variety" {
+  varieties = [variety("Gala", 0, []), variety("Crab", 0, [0]), variety("Dolgo", 0, [0])]
+  by_tree = samples.insured(block([3], 2, varieties), :tree)
+  by_variety = samples.insured(by_tree, :variety)
+  expect survey(by_tree, [:new(1), :new(0), :empty])[1].is_at_risk()
+  expect survey(by_tree, [:new(1), :new(0), :existing(1)])[1].is_backed_up()
+  expect survey(by_variety, [:new(1), :new(0), :existing(1)])[1].is_at_risk()
+  expect survey(by_variety, [:new(1), :new(0), :existing(2)])[1].is_backed_up()
+}
+
+test "a tree is at risk just if one loss would uncover it, as the model finds" (seed: u32) {
+  site = samples.awkward_with_backups(seed)
+  var rng = random.new(seed)
+  cells = site.spots.map(_ => if rng.chance(0.3) {
+    Cell.empty
+  } else {
+    :new(rng.below(site.varieties.size))
+  })
+
+  trees = cells.map(cell => cell.variety())
+  uncovered = samples.model_uncovered(site, trees)
+  at_risk = samples.model_at_risk(site, trees)
+  for at, standing in survey(site, cells) {
+    needs_backup = trees[at] is some(id)
+      and not site.varieties[id].is_pollen_only
+      and site.varieties[id].backup is not :unneeded
+    expect standing.is_at_risk() == at_risk.has(at)
+    expect standing.is_backed_up()
+      == (needs_backup and not at_risk.has(at) and not uncovered.has(at))
   }
 }

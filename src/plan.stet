@@ -65,3 +65,24 @@ fn count_new(cells: [Cell], varieties: Size) -> List<Int> {
 
   amounts
 }
+
+// A tree that's called backed up keeps a donor whichever one tree is lost, and if the grower asked
+// for `variety`, whichever one variety's pollen is.
+pub proof fn a_backup_survives_a_loss(
+  made: Plan,
+  at: Size,
+  lost_tree: Size,
+  lost_variety: VarietyId,
+) {
+  require at < made.cells.size and made.standings[at].is_backed_up()
+  claim any donor in 0..made.cells.size {
+    donor != lost_tree and coverage.gives_pollen(made.site, made.cells, donor, at)
+  }
+
+  claim if made.cells[at].variety() is some(id) and made.site.varieties[id].backup is :variety {
+    any donor in 0..made.cells.size {
+      made.cells[donor].variety() != lost_variety
+        and coverage.gives_pollen(made.site, made.cells, donor, at)
+    }
+  }
+}

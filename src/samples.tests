@@ -1,7 +1,7 @@
 // Orchards for tests, and a slow model of the pollination rule, written from the spec.
 import random
 import ./draft { Draft }
-import ./orchard { Bloom, Length, Orchard, Variety }
+import ./orchard { Backup, Bloom, Length, Orchard, Variety }
 
 // A variety that flowers with every other one from here.
 pub fn variety(
@@ -64,6 +64,23 @@ pub fn awkward(seed: Int) -> Orchard {
   site
 }
 
+// Asks for this backup for every variety, as the option does.
+pub fn insured(take site: Orchard, backup: Backup) -> Orchard {
+  for edit kind in site.varieties { kind.backup = backup }
+  site
+}
+
+// An awkward orchard whose varieties ask for the same backup, or each for its own.
+pub fn awkward_with_backups(seed: Int) -> Orchard {
+  var rng = random.new(seed + 1)
+  var site = insured(awkward(seed), if rng.chance(0.5) { :tree } else { :variety })
+  if rng.chance(0.5) {
+    for edit kind in site.varieties { kind.backup = Backup.all[rng.below(Backup.all.size)] }
+  }
+
+  site
+}
+
 // Looks at every tree and every day, and returns the spots of the donors of the tree at `at`.
 pub fn model_donors(site: Orchard, trees: [Size?], at: Size) -> List<Size> {
   var donors = List<Size>()
@@ -95,6 +112,19 @@ pub fn model_uncovered(site: Orchard, trees: [Size?]) -> List<Size> {
     trees[at] is some(id)
       and not site.varieties[id].is_pollen_only
       and model_donors(site, trees, at).is_empty()
+  })
+}
+
+// Returns the covered trees that need a backup, and that some one loss would leave with no donor.
+pub fn model_at_risk(site: Orchard, trees: [Size?]) -> List<Size> {
+  List.filled_by(trees.size, at => Size(at)).filter(at => {
+    kind = site.varieties[trees[at] else return false]
+    donors = model_donors(site, trees, at)
+    not kind.is_pollen_only and match kind.backup {
+      :unneeded => false
+      :tree => donors.any(lost => donors.all(donor => donor == lost))
+      :variety => donors.any(lost => donors.all(donor => trees[donor] == trees[lost]))
+    }
   })
 }
 
