@@ -90,5 +90,5 @@ fn main() -> u8 {
     return complain(exit_output_lost, "the output is incomplete: {e}")
   }
 
-  if report.lacks_pollen(made) { exit_lacks_pollen } else { 0 }
+  if report.lacks_pollen(made) or report.lacks_backup(made) { exit_lacks_pollen } else { 0 }
 }

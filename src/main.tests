@@ -403,3 +403,304 @@ test "if no variety needs a backup, the answer is the same as without the option
     expect run_command("farm --backup {each("none", "tree", "variety")}") == plain
   })
 }
+
+const spring_dates = """
+  Honeycrisp,early,2024-04-22,2024-05-02
+  Jonagold,early,2024-04-19,2024-04-28
+  Gala,early,2024-04-20,2024-04-30
+  Fuji,early,2024-04-21,2024-05-01
+  Idared,early,2024-04-16,2024-04-25
+  Crab,early,2024-04-15,2024-04-29
+  Snowdrift,early,2024-04-21,2024-05-03
+  Dolgo,early,2024-04-13,2024-04-23
+  Honeycrisp,late,2024-05-08,2024-05-18
+  Jonagold,late,2024-05-05,2024-05-14
+  Gala,late,2024-05-06,2024-05-16
+  Fuji,late,2024-05-07,2024-05-17
+  Idared,late,2024-05-02,2024-05-11
+  Crab,late,2024-05-01,2024-05-15
+  Snowdrift,late,2024-05-07,2024-05-19
+  Dolgo,late,2024-04-25,2024-05-05
+  """
+
+// A farm's sheets. Only `varieties` has its headings, and their dates come from `spring_dates`.
+data Farm { rows: Text, varieties: Text, pollination: Text, existing: Text }
+
+fn Farm.with_files(self, scene: fn()) {
+  blooms = spring_dates.lines().filter(line => @varieties.contains("\n{line.cut(',').0},"))
+  with_farm(() => {
+    write_file("farm/rows.csv", "row,x,y,spacing,spots\n{@rows}")
+    write_file("farm/varieties.csv", @varieties)
+    write_file("farm/bloom.csv", "variety,season,first,last\n{blooms.join("\n")}")
+    write_file("farm/pollination.csv", "donor,pollinates\n{@pollination}")
+    write_file("farm/existing.csv", "row,spots,variety\n{@existing}")
+    scene()
+  })
+}
+
+test "under tree, each tree at risk is shown with its one donor" with scenarios {
+  farm = Farm {
+    rows: "1,0,0,2,8\n",
+    varieties: "variety,wanted,pollen_only\nHoneycrisp,6,\nCrab,0,yes\n",
+    pollination: "Crab,Honeycrisp\n",
+    existing: """
+      1,1,Honeycrisp
+      1,2,Honeycrisp
+      1,3,Crab
+      1,4,Honeycrisp
+      1,5,Crab
+      1,6,Honeycrisp
+      1,7,Honeycrisp
+      1,8,Honeycrisp
+      """,
+  }
+
+  farm.with_files(() => {
+    expect run_command("farm --reach 4 --weakest 2 --backup tree") == CommandResult {
+      exit_code: 1,
+      stdout: """
+        Reach: 4 m. Blooms overlap by at least 1 day in each season: early, late.
+        Spots: 0 new, 8 existing, 0 empty.
+        Whole rows: 0 of the 1 planted.
+        Covered: 5 of the 6 that need pollen.
+        Backed up: 1 of the 6 that need a backup.
+        WARNING: no pollen reaches 1 tree.
+        WARNING: no backup for 4 trees.
+
+        PLANTING MAP
+        Row  1       5
+        1    h?h?c h c h?h?h!
+
+        H  Honeycrisp
+        C  Crab
+
+        Capitals are new trees, and small letters are existing ones.
+        * single pollen tree   ! not covered   . empty spot   ? at risk
+
+        Row  Spots  Trees
+        1    1-2    keep 2 Honeycrisp
+             3      keep 1 Crab
+             4      keep 1 Honeycrisp
+             5      keep 1 Crab
+             6-8    keep 3 Honeycrisp
+
+        NURSERY ORDER
+        Variety     Order  Existing  Wanted
+        Honeycrisp      0         6       6
+        Crab            0         2       0
+        Total           0         8       6
+
+        WEAKEST SPOTS
+        Not covered:
+        Row  Spots  Variety     Why
+        1    8      Honeycrisp  no Crab within reach
+
+        At risk:
+        Row  Spots  Variety     Depends on
+        1    1-2    Honeycrisp  Crab, row 1, spot 3
+        1    6-7    Honeycrisp  Crab, row 1, spot 5
+
+        Covered, with the least to spare:
+        Row  Spot  Variety     Donors  Overlap  Nearest
+        1       1  Honeycrisp       1   8 days   4.00 m  Crab, row 1, spot 3
+        1       7  Honeycrisp       1   8 days   4.00 m  Crab, row 1, spot 5
+
+        """,
+    }
+  })
+}
+
+test "under variety, each tree at risk is shown with the variety that it depends on"
+    with scenarios {
+  farm = Farm {
+    rows: "1,0,0,2,4\n2,20,0,2,3\n3,40,0,2,3\n4,60,0,2,3\n",
+    varieties: """
+      variety,wanted,pollen_only
+      Honeycrisp,5,
+      Jonagold,1,
+      Crab,0,yes
+      Snowdrift,0,yes
+      Dolgo,0,yes
+      """,
+    pollination: "Crab,Honeycrisp\nDolgo,Honeycrisp\nHoneycrisp,Jonagold\nSnowdrift,Honeycrisp\n",
+    existing: """
+      1,1,Crab
+      1,2,Honeycrisp
+      1,3,Honeycrisp
+      1,4,Crab
+      2,1,Crab
+      2,2,Honeycrisp
+      2,3,Snowdrift
+      3,1,Crab
+      3,2,Honeycrisp
+      3,3,Dolgo
+      4,1,Crab
+      4,2,Honeycrisp
+      4,3,Jonagold
+      """,
+  }
+
+  farm.with_files(() => {
+    expect run_command("farm --reach 4 --weakest 0 --backup variety") == CommandResult {
+      exit_code: 1,
+      stdout: """
+        Reach: 4 m. Blooms overlap by at least 1 day in each season: early, late.
+        Spots: 0 new, 13 existing, 0 empty.
+        Whole rows: 0 of the 4 planted.
+        Covered: 6 of the 6 that need pollen.
+        Backed up: 1 of the 6 that need a backup.
+        WARNING: no backup for 5 trees.
+
+        PLANTING MAP
+        Row  1
+        1    c h?h?c
+        2    c h s
+        3    c h?d
+        4    c h?j?
+
+        H  Honeycrisp
+        J  Jonagold
+        C  Crab
+        S  Snowdrift
+        D  Dolgo
+
+        Capitals are new trees, and small letters are existing ones.
+        * single pollen tree   ! not covered   . empty spot   ? at risk
+
+        Row  Spots  Trees
+        1    1      keep 1 Crab
+             2-3    keep 2 Honeycrisp
+             4      keep 1 Crab
+        2    1      keep 1 Crab
+             2      keep 1 Honeycrisp
+             3      keep 1 Snowdrift
+        3    1      keep 1 Crab
+             2      keep 1 Honeycrisp
+             3      keep 1 Dolgo
+        4    1      keep 1 Crab
+             2      keep 1 Honeycrisp
+             3      keep 1 Jonagold
+
+        NURSERY ORDER
+        Variety     Order  Existing  Wanted
+        Honeycrisp      0         5       5
+        Jonagold        0         1       1
+        Crab            0         5       0
+        Snowdrift       0         1       0
+        Dolgo           0         1       0
+        Total           0        13       6
+
+        WEAKEST SPOTS
+        At risk:
+        Row  Spots  Variety     Depends on
+        1    2-3    Honeycrisp  Crab
+        3    2      Honeycrisp  Crab
+        4    2      Honeycrisp  Crab
+        4    3      Jonagold    Honeycrisp, the only variety that suits it
+
+        """,
+    }
+  })
+}
+
+test "a wanted tree is planted though it's at risk, and gets nothing more if one variety suits it"
+    with scenarios {
+  farm = Farm {
+    rows: "1,0,0,2,3\n",
+    varieties: "variety,wanted,pollen_only\nHoneycrisp,2,\nCrab,0,yes\n",
+    pollination: "Crab,Honeycrisp\n",
+    existing: "1,1,Crab\n",
+  }
+
+  farm.with_files(() => {
+    expect run_command("farm --reach 4 --weakest 0 --backup variety") == CommandResult {
+      exit_code: 1,
+      stdout: """
+        Reach: 4 m. Blooms overlap by at least 1 day in each season: early, late.
+        Spots: 2 new, 1 existing, 0 empty.
+        Whole rows: 0 of the 1 planted.
+        Covered: 2 of the 2 that need pollen.
+        Backed up: 0 of the 2 that need a backup.
+        WARNING: no backup for 2 trees.
+
+        PLANTING MAP
+        Row  1
+        1    c H?H?
+
+        H  Honeycrisp
+        C  Crab
+
+        Capitals are new trees, and small letters are existing ones.
+        * single pollen tree   ! not covered   . empty spot   ? at risk
+
+        Row  Spots  Trees
+        1    1      keep 1 Crab
+             2-3    plant 2 Honeycrisp
+
+        NURSERY ORDER
+        Variety     Order  Existing  Wanted
+        Honeycrisp      2         0       2
+        Crab            0         1       0
+        Total           2         1       2
+
+        WEAKEST SPOTS
+        At risk:
+        Row  Spots  Variety     Depends on
+        1    2-3    Honeycrisp  Crab, the only variety that suits it
+
+        """,
+    }
+  })
+}
+
+test "no backup is ordered that would go uncovered itself" with scenarios {
+  farm = Farm {
+    rows: "1,0,0,2,4\n",
+    varieties: "variety,wanted,pollen_only\nHoneycrisp,2,\nIdared,0,\nCrab,0,yes\n",
+    pollination: "Crab,Honeycrisp\nIdared,Honeycrisp\n",
+    existing: "1,1,Crab\n1,2,Honeycrisp\n1,3,Honeycrisp\n",
+  }
+
+  farm.with_files(() => {
+    expect run_command("farm --reach 4 --weakest 0 --backup variety") == CommandResult {
+      exit_code: 1,
+      stdout: """
+        Reach: 4 m. Blooms overlap by at least 1 day in each season: early, late.
+        Spots: 0 new, 3 existing, 1 empty.
+        Whole rows: 0 of the 1 planted.
+        Covered: 2 of the 2 that need pollen.
+        Backed up: 0 of the 2 that need a backup.
+        WARNING: no backup for 2 trees.
+
+        PLANTING MAP
+        Row  1
+        1    c h?h?.
+
+        H  Honeycrisp
+        I  Idared
+        C  Crab
+
+        Capitals are new trees, and small letters are existing ones.
+        * single pollen tree   ! not covered   . empty spot   ? at risk
+
+        Row  Spots  Trees
+        1    1      keep 1 Crab
+             2-3    keep 2 Honeycrisp
+             4      leave empty
+
+        NURSERY ORDER
+        Variety     Order  Existing  Wanted
+        Honeycrisp      0         2       2
+        Idared          0         0       0
+        Crab            0         1       0
+        Total           0         3       2
+
+        WEAKEST SPOTS
+        At risk:
+        Row  Spots  Variety     Depends on
+        1    2-3    Honeycrisp  Crab
+
+        """,
+    }
+  })
+}

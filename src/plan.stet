@@ -46,6 +46,8 @@ pub fn Plan.new(site: Orchard, proposal: [VarietyId?]) -> Plan {
   }
 }
 
+pub fn Plan.uncovered_count(self) -> Int { @standings.count(standing => standing is :uncovered) }
+
 fn cell_for(existing: VarietyId?, proposed: VarietyId?) -> Cell {
   if existing is some(variety) { return :existing(variety) }
   if proposed is some(variety) { :new(variety) } else { :empty }

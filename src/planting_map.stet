@@ -78,6 +78,8 @@ fn grid(made: Plan, take rows: List<Row>, symbols: [Text], is_pollen_tree: [Bool
         line.add(
           if made.standings[at] is :uncovered {
             "!"
+          } else if made.standings[at].is_at_risk() {
+            "?"
           } else if is_pollen_tree[at] {
             "*"
           } else {
@@ -133,11 +135,12 @@ pub fn text(made: Plan) -> Text {
   is_pollen_tree = pollen_trees(made)
   var key = ""
   for id, variety in made.site.varieties { key.add("{symbols[id]}  {variety.name}\n") }
+  risk_mark = if made.site.needs_backup() { "   ? at risk" } else { "" }
 
   """
     {grid(made, rows, symbols, is_pollen_tree)}{key}
     Capitals are new trees, and small letters are existing ones.
-    * single pollen tree   ! not covered   . empty spot
+    * single pollen tree   ! not covered   . empty spot{risk_mark}
 
     {planting_list(made, rows, is_pollen_tree)}
     """

@@ -1,5 +1,6 @@
 // Words a plan for the grower.
 import unicode
+import ./coverage
 import ./input { Metres }
 import ./orchard { Orchard }
 import ./plan { Plan }
@@ -13,7 +14,7 @@ fn metres(centimetres: Int) -> Text {
 
 fn trees(count: Int) -> Text { count.with_noun("tree", "trees") }
 
-fn uncovered_count(made: Plan) -> Int { made.standings.count(standing => standing is :uncovered) }
+fn at_risk_count(made: Plan) -> Int { made.standings.count(standing => standing.is_at_risk()) }
 
 fn empty_count(made: Plan) -> Int { made.cells.count(cell => cell is :empty) }
 
@@ -42,7 +43,26 @@ pub fn lacks_pollen(made: Plan) -> Bool {
     == (made.standings.any(standing => standing is :uncovered)
       or (is_short and made.cells.any(cell => cell is :empty)))
 
-  uncovered_count(made) > 0 or (short_count(made) > 0 and empty_count(made) > 0)
+  made.uncovered_count() > 0 or (short_count(made) > 0 and empty_count(made) > 0)
+}
+
+// Says whether some tree is at risk.
+pub fn lacks_backup(made: Plan) -> Bool {
+  claim result == any at, standing in made.standings {
+    standing is :covered(_)
+      and coverage.backup_for(made.site, made.cells, at) is not :unneeded
+      and not coverage.has_backup(made.site, made.cells, at)
+  }
+
+  at_risk_count(made) > 0
+}
+
+fn backup_line(made: Plan) -> Text {
+  backed_up = made.standings.count(standing => standing.is_backed_up())
+  needy = made.cells.count(
+    cell => cell.variety() is some(id) and made.site.varieties[id].needed_backup() is not :unneeded
+  )
+  "Backed up: {backed_up} of the {needy} that need a backup.\n"
 }
 
 fn summary(made: Plan) -> Text {
@@ -60,8 +80,9 @@ fn summary(made: Plan) -> Text {
     Covered: {covered} of the {planted - exempt} that need pollen.
 
     """
-  if uncovered_count(made) > 0 {
-    text.add("WARNING: no pollen reaches {trees(uncovered_count(made))}.\n")
+  if site.needs_backup() { text.add(backup_line(made)) }
+  if made.uncovered_count() > 0 {
+    text.add("WARNING: no pollen reaches {trees(made.uncovered_count())}.\n")
   }
 
   left_out = min(short_count(made), empty_count(made))
@@ -69,6 +90,10 @@ fn summary(made: Plan) -> Text {
     text.add(
       "WARNING: the plan leaves out {trees(left_out)}, for lack of pollen in the empty spots.\n"
     )
+  }
+
+  if lacks_backup(made) {
+    text.add("WARNING: no backup for {trees(at_risk_count(made))}.\n")
   }
 
   text

@@ -1,4 +1,5 @@
-// Lists every tree that has no pollen, and then the covered ones that are closest to having none.
+// Lists every tree that has no pollen or is at risk, and then the covered ones that are closest to
+// having none.
 import unicode
 import ./coverage { Supply }
 import ./orchard { Orchard, VarietyId }
@@ -28,27 +29,30 @@ fn variety_at(made: Plan, at: Size) -> VarietyId {
   made.cells[at].variety() else panic("only trees are listed")
 }
 
-fn uncovered_lines(made: Plan) -> List<List<Text>> {
-  site = made.site
-  reasons = List.filled_by(site.varieties.size, id => why_uncovered(site, id))
-  var lines = List<List<Text>>()
-  for row in site.rows {
+// Names a tree and its place, as in "Crab, row 1, spot 3".
+fn tree_at(made: Plan, at: Size) -> Text {
+  row = made.site.rows[made.site.spots[at].row]
+  name = made.site.varieties[variety_at(made, at)].name
+  "{name}, row {row.name}, spot {planting_map.spot_numbers(row, at, 1)}"
+}
+
+// Lists the trees that have a remark. Neighbours share a line if their variety and remark are the
+// same. Returns none if no tree has one.
+fn table_of_runs(made: Plan, heading: Str, remark_on: fn(Size) -> Text?) -> Text? {
+  var lines: List<List<Text>> = [["Row", "Spots", "Variety", heading]]
+  for row in made.site.rows {
     var at = row.first
-    lacking = List.filled_by(row.size, step => {
-      if made.standings[row.first + step] is :uncovered {
-        made.cells[row.first + step].variety()
-      } else {
-        none
-      }
+    entries = List.filled_by(row.size, step => {
+      remark_on(row.first + step).map(remark => (variety_at(made, row.first + step), remark))
     })
 
-    for run in lacking.chunks_by(variety => variety) {
-      if run[0] is some(id) {
+    for run in entries.chunks_by(entry => entry) {
+      if run[0] is some((id, remark)) {
         lines.push([
           row.name,
           planting_map.spot_numbers(row, at, run.size),
-          site.varieties[id].name,
-          reasons[id],
+          made.site.varieties[id].name,
+          remark,
         ])
       }
 
@@ -56,7 +60,28 @@ fn uncovered_lines(made: Plan) -> List<List<Text>> {
     }
   }
 
-  lines
+  if lines.size == 1 { none } else { unicode.format_table(lines, [:left, :left, :left, :left]) }
+}
+
+fn uncovered_table(made: Plan) -> Text? {
+  reasons = List.filled_by(made.site.varieties.size, id => why_uncovered(made.site, id))
+  table_of_runs(made, "Why", at => {
+    if made.standings[at] is :uncovered { reasons[variety_at(made, at)] } else { none }
+  })
+}
+
+// A tree at risk has one donor, or donors of one variety, so the nearest stands for them all.
+fn at_risk_table(made: Plan) -> Text? {
+  site = made.site
+  ids = List.filled_by(site.varieties.size, id => VarietyId(id))
+  suitable_counts = ids.map(receiver => ids.count(donor => site.suits(donor, receiver)))
+  table_of_runs(made, "Depends on", at => {
+    :covered(Supply { reserve: :at_risk, nearest, .. }) = made.standings[at] else return none
+    receiver = variety_at(made, at)
+    if site.varieties[receiver].needed_backup() is :tree { return tree_at(made, nearest) }
+    name = site.varieties[variety_at(made, nearest)].name
+    if suitable_counts[receiver] == 1 { "{name}, the only variety that suits it" } else { name }
+  })
 }
 
 data Covered { at: Size, supply: Supply, squared_distance: Int }
@@ -126,8 +151,6 @@ fn ranked(made: Plan, most: Size) -> List<Covered> {
 fn covered_line(made: Plan, tree: Covered) -> List<Text> {
   site = made.site
   row = site.rows[site.spots[tree.at].row]
-  donor = tree.supply.nearest
-  donor_row = site.rows[site.spots[donor].row]
   metres = F64(tree.squared_distance).sqrt() / 100.0
   [
     row.name,
@@ -136,19 +159,15 @@ fn covered_line(made: Plan, tree: Covered) -> List<Text> {
     "{tree.supply.donors}",
     tree.supply.days.with_noun("day", "days"),
     "{metres.to_fixed(2)} m",
-    "{site.varieties[variety_at(made, donor)].name}, row {donor_row.name}, spot {planting_map.spot_numbers(donor_row, donor, 1)}",
+    tree_at(made, tree.supply.nearest),
   ]
 }
 
-// `most_covered` only limits the covered trees. No uncovered one is ever left out.
+// `most_covered` only limits the covered trees. None that's uncovered or at risk is ever left out.
 pub fn text(made: Plan, most_covered: Size) -> Text {
   var sections = List<Text>()
-  uncovered = uncovered_lines(made)
-  if not uncovered.is_empty() {
-    var lines: List<List<Text>> = [["Row", "Spots", "Variety", "Why"]]
-    lines.append(uncovered)
-    sections.push("Not covered:\n{unicode.format_table(lines, [:left, :left, :left, :left])}")
-  }
+  if uncovered_table(made) is some(table) { sections.push("Not covered:\n{table}") }
+  if at_risk_table(made) is some(table) { sections.push("At risk:\n{table}") }
 
   covered = ranked(made, most_covered).map(tree => covered_line(made, tree))
   if not covered.is_empty() {
