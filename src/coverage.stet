@@ -134,7 +134,7 @@ pub fn is_donor(site: Orchard, cells: [Cell], donor: Size, receiver: Size) -> Bo
     and orchard.reaches(site.spots[donor], site.spots[receiver], site.reach)
 }
 
-fn donors_of(site: Orchard, near: Nearby, cells: [Cell], at: Size) -> List<Size> {
+pub fn donors_of(site: Orchard, near: Nearby, cells: [Cell], at: Size) -> List<Size> {
   proved require identical(near.spots, site.spots) and near.reach == site.reach
   claim every donor in result { gives_pollen(site, cells, donor, at) }
   claim every donor in 0..cells.size {

@@ -79,7 +79,7 @@ fn search(site: Orchard, attempts: Int) -> Draft {
 pub fn lay_out(site: Orchard, attempts: Int = max_attempts) -> Plan {
   claim identical(result.site, site)
 
-  // No tree is ordered beyond the wanted counts unless some tree needs its pollen.
+  // No tree is ordered beyond the wanted counts unless some tree needs it for cover or backup.
   claim every at in 0..result.cells.size { not waste.is_wasted(result, at) }
 
   waste.trim(Plan(site, search(site, attempts).trees))

@@ -1,6 +1,7 @@
 // The last word on trees beyond the wanted counts. The search takes out those that nothing needs,
 // but it goes by its own unproved bookkeeping, so its answer is held to the survey here.
 import ./coverage { Cell }
+import ./nearby { Nearby }
 import ./orchard { Orchard }
 import ./plan { Plan }
 
@@ -29,8 +30,23 @@ pub spec fn is_needed(site: Orchard, cells: [Cell], at: Int) -> Bool {
   any receiver in 0..cells.size { depends_on(site, cells, receiver, at) }
 }
 
+// The receiver is backed up, and would be at risk without this donor.
+pub spec fn backup_depends_on(site: Orchard, cells: [Cell], receiver: Int, donor: Int) -> Bool {
+  coverage.has_backup(site, cells, receiver) and every a in 0..cells.size {
+    every b in 0..cells.size {
+      if coverage.is_backup_pair(site, cells, a, b, receiver) { a == donor or b == donor }
+    }
+  }
+}
+
+pub spec fn is_needed_as_backup(site: Orchard, cells: [Cell], at: Int) -> Bool {
+  any receiver in 0..cells.size { backup_depends_on(site, cells, receiver, at) }
+}
+
 pub spec fn is_wasted(made: Plan, at: Int) -> Bool {
-  is_extra(made.site, made.cells, at) and not is_needed(made.site, made.cells, at)
+  is_extra(made.site, made.cells, at)
+    and not is_needed(made.site, made.cells, at)
+    and not is_needed_as_backup(made.site, made.cells, at)
 }
 
 // Returns the one donor that the tree at this spot depends on, if there is one.
@@ -74,6 +90,22 @@ fn needed_trees(made: Plan) -> List<Bool> {
   needed
 }
 
+fn would_lose_backup(made: Plan, near: Nearby, receiver: Size, lost: Size) -> Bool {
+  proved require identical(near.spots, made.site.spots) and near.reach == made.site.reach
+  claim result == backup_depends_on(made.site, made.cells, receiver, lost)
+
+  if not made.standings[receiver].is_backed_up() { return false }
+  left = coverage.donors_of(made.site, near, made.cells, receiver).filter(donor => donor != lost)
+  coverage.reserve_from(left, made.site, made.cells, receiver) is :at_risk
+}
+
+fn is_a_needed_backup(made: Plan, near: Nearby, at: Size) -> Bool {
+  proved require identical(near.spots, made.site.spots) and near.reach == made.site.reach
+  claim result == is_needed_as_backup(made.site, made.cells, at)
+
+  near.list(at).any(receiver => would_lose_backup(made, near, receiver, at))
+}
+
 fn tree_counts(made: Plan) -> List<Int> {
   claim result.size == made.site.varieties.size
   claim every variety, count in result { count == tree_count(made.cells, variety) }
@@ -94,9 +126,11 @@ pub fn find_wasted(made: Plan) -> Size? {
 
   needed = needed_trees(made)
   counts = tree_counts(made)
+  near = Nearby(made.site)
   for at, cell in made.cells {
     :new(variety) = cell else continue
-    if counts[variety] > made.site.varieties[variety].wanted and not needed[at] { return at }
+    if counts[variety] <= made.site.varieties[variety].wanted or needed[at] { continue }
+    if not is_a_needed_backup(made, near, at) { return at }
   }
 
   none

@@ -29,3 +29,14 @@ test "no tree is bought to pollinate one that needs no pollen" {
   site = block([2], 6, [variety("A", 0, [1]), variety("Crab", 1, [], is_pollen_only: true)])
   expect trimmed(site, "AB") == ".B"
 }
+
+test "an extra tree stays if a tree would be at risk without it" {
+  site = block([5], 8, [variety("A", 1, []), variety("B", 0, [0]), variety("C", 0, [0])])
+  expect trimmed(samples.insured(site, :tree), "CBBBA") == "..BBA"
+  expect trimmed(samples.insured(site, :variety), "CBBBA") == "C..BA"
+}
+
+test "an extra tree goes if the trees that it pollinates are at risk even with it" {
+  site = block([3], 8, [variety("A", 1, []), variety("B", 0, [0])])
+  expect trimmed(samples.insured(site, :variety), "BBA") == ".BA"
+}
