@@ -6,6 +6,10 @@ import ./orchard { VarietyId }
 // A change is at its untidiest when it mixes a whole row and makes two breaks in it.
 const max_untidiness = 4
 
+// Pollen trees that back one another up may stretch across the orchard, so only this many are
+// followed from each.
+const max_backup_ring = 10
+
 fn untidiness(layout: Draft, at: Size, tree: VarietyId?) -> Int {
   2 * layout.added_mixed_rows(at, tree) + layout.added_breaks(at, tree)
 }
@@ -68,25 +72,46 @@ fn use_empty_spots(edit layout: Draft) {
   }
 }
 
-// Takes out a new tree if the layout is better without it. Unwanted trees that were only there to
-// pollinate one another go together.
-fn try_removing(edit layout: Draft, start: Size) {
+// Takes out a new tree, then the unwanted ones around it that are in want, and so on around those,
+// until more than `most` have gone. Keeps the result only if the layout is better for it.
+fn remove_with_dependents(
+  edit layout: Draft,
+  start: Size,
+  most: Int,
+  is_in_want: fn(Draft, Size) -> Bool,
+) -> Bool {
   before = layout.score()
   mark = layout.mark()
   layout.set(start, none)
-  if layout.score() < before { return }
+  if layout.score().beats(before) { return true }
 
   var emptied: List<Size> = [start]
-  while emptied.pop() is some(at) {
+  while layout.mark() - mark <= most and emptied.pop() is some(at) {
     for spot in layout.near.list(at) {
-      if layout.is_gap(spot) and is_unwanted(layout, spot) {
+      if is_in_want(layout, spot) and is_unwanted(layout, spot) {
         layout.set(spot, none)
         emptied.push(spot)
       }
     }
   }
 
-  _ = layout.keep_if_better(mark, before)
+  layout.keep_if_better(mark, before)
+}
+
+// Takes out a new tree if the layout is better without it. Unwanted trees that were only there to
+// pollinate one another go together, and so do those that only backed one another up.
+fn try_removing(edit layout: Draft, start: Size) {
+  if remove_with_dependents(edit layout, start, layout.trees.size, (now, at) => now.is_gap(at)) {
+    return
+  }
+
+  if not layout.site.needs_backup() { return }
+  _ = remove_with_dependents(
+    edit layout,
+    start,
+    max_backup_ring,
+    (now, at) => now.is_gap(at) or now.is_at_risk(at),
+  )
 }
 
 fn remove_where(edit layout: Draft, is_suspect: fn(Draft, Size) -> Bool) {

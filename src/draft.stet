@@ -3,9 +3,12 @@
 import ./nearby { Nearby }
 import ./needs { Need }
 import ./orchard { Orchard, VarietyId }
+import ./risks { Risks }
 import ./targets { Target }
 
-// Lower is better, and an earlier field outweighs all of the later ones.
+// Lower is better, and an earlier field outweighs all of the later ones. `at_risk` comes after the
+// counts, or the search would lower it by leaving wanted trees out. `gives_up_backups` is what
+// stops a backup from being traded for better counts.
 pub data Score {
   gaps: Int,          // Trees that have no donor, though some variety would suit them.
   barren: Int,        // Trees beyond the target, of `:hopeless` varieties.
@@ -13,11 +16,23 @@ pub data Score {
   last_resorts: Int,  // Trees beyond the target, of `:last_resort` varieties.
   extra: Int,         // Trees that nobody wanted.
   unplanted: Int,     // Wanted trees that are missing, including those that there's no room for.
+  at_risk: Int = 0,
   mixed_rows: Int,
   breaks: Int,  // Places along a row where one spot differs from the next.
 }
 
 pub Score is Ordered
+
+// The fields that count trees with no pollen.
+pub fn Score.cover(self) -> (Int, Int, Int) { (@gaps, @barren, @last_resorts) }
+
+// Says whether a change put more trees at risk than it added to the orchard, and not for cover.
+pub fn Score.gives_up_backups(self, before: Score) -> Bool {
+  added = (@extra - @unplanted) - (before.extra - before.unplanted)
+  @at_risk - before.at_risk > max(added, 0) and @cover() >= before.cover()
+}
+
+pub fn Score.beats(self, before: Score) -> Bool { self < before and not @gives_up_backups(before) }
 
 data Change { spot: Size, was: VarietyId? }
 
@@ -31,6 +46,7 @@ pub type Draft {
   pub readonly counts: List<Int>,  // For each variety.
   pub readonly work: Int = 0,  // Roughly how many steps were taken. It bounds the search.
   donors: List<Int>,  // For each spot, how many donors its tree has.
+  risks: Risks?,  // It's none if no variety needs a backup.
   row_counts: List<Map<VarietyId, Int>>,  // A variety is dropped when its count reaches 0.
   gaps: Int = 0,
   mixed_rows: Int = 0,
@@ -52,6 +68,7 @@ pub fn Draft.new(site: Orchard) -> Draft {
     trees: List.filled(site.spots.size, none),
     counts: List.filled(kinds, 0),
     donors: List.filled(site.spots.size, 0),
+    risks: if site.needs_backup() { Risks(site) } else { none },
     row_counts: List.filled(site.rows.size, Map()),
   }
 
@@ -64,6 +81,8 @@ pub fn Draft.is_free(self, at: Size) -> Bool { @site.spots[at].existing is none 
 pub fn Draft.is_gap(self, at: Size) -> Bool {
   @donors[at] == 0 and @trees[at] is some(variety) and @needs[variety] is :coverable
 }
+
+pub fn Draft.is_at_risk(self, at: Size) -> Bool { @risks?.has(at) else false }
 
 pub fn Draft.score(self) -> Score {
   var barren = 0, short = 0, last_resorts = 0, extra = 0, unplanted = 0
@@ -84,6 +103,7 @@ pub fn Draft.score(self) -> Score {
     last_resorts,
     extra,
     unplanted,
+    at_risk: @risks?.count else 0,
     mixed_rows: @mixed_rows,
     breaks: @breaks,
   }
@@ -113,15 +133,18 @@ pub fn Draft.undo_to(edit self, mark: Size) {
 
 // Keeps the changes since the mark if they beat the score `before`, and otherwise undoes them.
 pub fn Draft.keep_if_better(edit self, mark: Size, before: Score) -> Bool {
-  is_better = @score() < before
+  is_better = @score().beats(before)
   if not is_better { @undo_to(mark) }
   is_better
 }
 
+// The new tree's own risk isn't held against it.
 pub fn Draft.set_if_better(edit self, at: Size, tree: VarietyId?) -> Bool {
-  before = @score()
+  var before = @score()
+  was_at_risk = @is_at_risk(at)
   mark = @mark()
   @set(at, tree)
+  if @is_at_risk(at) and not was_at_risk { before.at_risk += 1 }
   @keep_if_better(mark, before)
 }
 
@@ -171,6 +194,10 @@ fn Draft.recount_donors(edit self, at: Size, was: VarietyId?, tree: VarietyId?) 
 
   @donors[at] = own
   @work += steps
+  if edit @risks is some(tracked) {
+    tracked.update(near, @suits, @trees, at, was)
+    @work += steps
+  }
 }
 
 // Returns how the number of breaks would change if this spot held this tree.

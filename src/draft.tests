@@ -44,3 +44,21 @@ test "the running score matches a recount, and undoing restores it" (seed: u32) 
   expect draft.score() == before
   expect draft.trees == site.spots.map(spot => spot.existing)
 }
+
+test "the trees at risk match a recount, and undoing restores them" (seed: u32) {
+  site = samples.awkward_with_backups(seed)
+  var rng = random.new(seed), draft = Draft(site)
+  before = draft.score()
+  for _ in 0..100 {
+    at = rng.below(site.spots.size)
+    tree: Size? = if rng.chance(0.3) { none } else { rng.below(site.varieties.size) }
+    if draft.is_free(at) { draft.set(at, tree) }
+  }
+
+  at_risk = samples.model_at_risk(site, draft.trees)
+  expect draft.score().at_risk == at_risk.size
+  for at in 0..site.spots.size { expect draft.is_at_risk(at) == at_risk.has(at) }
+
+  draft.undo_to(0)
+  expect draft.score() == before
+}

@@ -1,5 +1,5 @@
-// Makes do with fewer pollen trees. It shifts them about at random without uncovering anything,
-// and takes out each one that the others have made unnecessary.
+// Makes do with fewer pollen trees. It shifts them about at random without uncovering anything
+// or giving up a backup, and takes out each one that the others have made unnecessary.
 import random
 import ./draft { Draft }
 import ./orchard { VarietyId }
@@ -32,7 +32,7 @@ fn shift(edit layout: Draft, at: Size, edit rng: random.Rng) -> Size {
   before = layout.score()
   mark = layout.mark()
   layout.set(at, filler)
-  if layout.score() < before { return at }
+  if layout.score().beats(before) { return at }
 
   if pick_nearby(layout, at, edit rng) is some(to) and layout.is_free(to) {
     layout.set(to, tree)
@@ -40,7 +40,7 @@ fn shift(edit layout: Draft, at: Size, edit rng: random.Rng) -> Size {
     // A single tree makes one break at the end of a row and two elsewhere, which would trap it.
     var after = layout.score()
     if is_single { after.breaks = before.breaks }
-    if after <= before { return to }
+    if after <= before and not after.gives_up_backups(before) { return to }
   }
 
   layout.undo_to(mark)

@@ -16,3 +16,9 @@ test "whole rows are left alone" {
   site = block([3, 3], 20, [variety("A", 3, [1]), variety("B", 3, [0])])
   expect thinned(site, "AAA BBB") == "AAA BBB"
 }
+
+test "a pollen tree that's a backup isn't thinned out" {
+  site = block([4], 6, [variety("A", 4, []), variety("B", 0, [0], is_pollen_only: true)])
+  expect thinned(site, "BAAB").count("B") == 1
+  expect thinned(samples.insured(site, :tree), "BAAB").count("B") == 2
+}
