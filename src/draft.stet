@@ -84,6 +84,11 @@ pub fn Draft.is_gap(self, at: Size) -> Bool {
 
 pub fn Draft.is_at_risk(self, at: Size) -> Bool { @risks?.has(at) else false }
 
+// Says whether a tree of this variety within reach would back up the one at `at`, which is at risk.
+pub fn Draft.would_back_up(self, at: Size, donor: VarietyId) -> Bool {
+  @trees[at] is some(receiver) and @suits[donor][receiver] and @risks?.would_end(at, donor) == true
+}
+
 pub fn Draft.score(self) -> Score {
   var barren = 0, short = 0, last_resorts = 0, extra = 0, unplanted = 0
   for variety, count in @counts {

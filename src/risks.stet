@@ -38,6 +38,12 @@ pub fn Risks.new(site: Orchard) -> Risks {
 
 pub fn Risks.has(self, at: Size) -> Bool { @tallies[at].is_at_risk() }
 
+// Says whether one more donor, of this variety, would back up a tree that's at risk.
+pub fn Risks.would_end(self, at: Size, donor: VarietyId) -> Bool {
+  tally = @tallies[at]
+  tally.backup is :tree or tally.sum != tally.donors * donor
+}
+
 // Takes in that the tree at `at` has changed from `was`. `suits` is by donor, and then by receiver.
 pub fn Risks.update(
   edit self,

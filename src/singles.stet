@@ -7,19 +7,23 @@ import ./orchard { VarietyId }
 const max_candidates = 150
 
 // A pollen tree may need a donor of its own, and so may that one.
-const max_chain = 3
+pub const max_chain = 3
 
 // Whether a pollen tree would get pollen itself. They are tried in this order.
 type Prospect = provided_for | needs_a_donor | never_covered
 
-data Candidate { spot: Size, variety: VarietyId }
+pub data Candidate { spot: Size, variety: VarietyId }
 
-fn candidates(layout: Draft, gap: Size, edit rng: random.Rng) -> List<Candidate> {
-  receiver = layout.trees[gap] else panic("a gap is a tree")
-  spots = layout.near.list(gap).filter(spot => layout.is_free(spot))
+pub fn candidates(
+  layout: Draft,
+  at: Size,
+  edit rng: random.Rng,
+  would_help: fn(VarietyId) -> Bool,
+) -> List<Candidate> {
+  spots = layout.near.list(at).filter(spot => layout.is_free(spot))
   var found = List<Candidate>()
-  for variety, takers in layout.suits {
-    if takers[receiver] { found.extend(spots.map(spot => Candidate { spot, variety })) }
+  for variety in 0..layout.suits.size {
+    if would_help(variety) { found.extend(spots.map(spot => Candidate { spot, variety })) }
   }
 
   rng.sample(found, min(found.size, max_candidates))
@@ -30,23 +34,32 @@ fn prospect_of(layout: Draft, planted: Candidate) -> Prospect {
   if layout.is_gap(planted.spot) { :needs_a_donor } else { :provided_for }
 }
 
-// Lower is better. A tree that would mix a whole row has to close four times as many gaps as one
-// that wouldn't. Pollen trees then line up in a few rows, which also takes fewer of them.
-type Rank = (Int, Score)
+// Lower is better.
+type Rank = (Int, Int, Score)
 
-fn rank(before: Score, after: Score) -> Rank {
-  weight = if after.mixed_rows > before.mixed_rows { 1 } else { 4 }
-  ((after.gaps - before.gaps) * weight, after)
+// A tree that would mix a whole row has to help four times as many trees as one that wouldn't.
+// Pollen trees then line up in a few rows, which also takes fewer of them.
+pub fn weight(before: Score, after: Score) -> Int {
+  if after.mixed_rows > before.mixed_rows { 1 } else { 4 }
+}
+
+// Of those that close as many gaps, one that takes no other tree's backup away is preferred.
+fn rank(before: Score, layout: Draft, planted: Candidate) -> Rank {
+  after = layout.score()
+  newly_covered = max(before.gaps - after.gaps, 0) + Int(layout.is_at_risk(planted.spot))
+  exposed = max(after.at_risk - before.at_risk - newly_covered, 0)
+  ((after.gaps - before.gaps) * weight(before, after), exposed, after)
 }
 
 // Plants the pollen tree that does most good around a gap, if any makes the layout better.
-fn close(edit layout: Draft, gap: Size, chain: Int, edit rng: random.Rng) {
+pub fn close(edit layout: Draft, gap: Size, chain: Int, edit rng: random.Rng) {
+  receiver = layout.trees[gap] else panic("a gap is a tree")
   before = layout.score()
   mark = layout.mark()
   var best = List<(Rank, Candidate)?>.filled(Prospect.all.size, none)
-  for candidate in candidates(layout, gap, edit rng) {
+  for candidate in candidates(layout, gap, edit rng, donor => layout.suits[donor][receiver]) {
     layout.set(candidate.spot, candidate.variety)
-    ranking = rank(before, layout.score())
+    ranking = rank(before, layout, candidate)
     edit rival = best[Int(prospect_of(layout, candidate))]
     if rival is not some((to_beat, _)) or ranking < to_beat { rival = (ranking, candidate) }
     layout.undo_to(mark)

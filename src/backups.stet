@@ -1,0 +1,87 @@
+// Puts in single pollen trees as backups for the trees that are at risk. This is the only stage
+// that accepts worse counts for less risk, and only for a tree that it really backs up.
+import random
+import ./draft { Draft, Score }
+import ./orchard { VarietyId }
+import ./singles { Candidate, max_chain }
+
+// What a backup would lack itself. They are tried in this order.
+type Lack = nothing | backup | donor
+
+fn lack_at(layout: Draft, at: Size) -> Lack {
+  if layout.is_gap(at) { :donor } else if layout.is_at_risk(at) { :backup } else { :nothing }
+}
+
+// Cover comes first, so no tree is added as a backup if it can't be covered itself.
+fn can_back_up(layout: Draft, at: Size, donor: VarietyId) -> Bool {
+  layout.would_back_up(at, donor) and layout.needs[donor] is :nothing | :coverable
+}
+
+// Lower is better.
+type Rank = (Int, Int, Score)
+
+// A wanted tree that gives way counts as one at risk, so that an empty spot is preferred to it.
+fn rank(before: Score, after: Score) -> Rank {
+  added = (after.at_risk + after.short) - (before.at_risk + before.short)
+  (after.gaps, added * singles.weight(before, after), after)
+}
+
+// Says whether a change left fewer trees at risk, at no cost in cover.
+pub fn is_gain(before: Score, after: Score) -> Bool {
+  after.at_risk < before.at_risk and after.cover() <= before.cover()
+}
+
+// Plants the backup that does most good around a tree at risk, if any is a gain.
+fn back_up(edit layout: Draft, at: Size, chain: Int, edit rng: random.Rng) -> Bool {
+  receiver = layout.trees[at]
+  before = layout.score()
+  mark = layout.mark()
+  var best = List<(Rank, Candidate)?>.filled(Lack.all.size, none)
+  for candidate in singles.candidates(
+    layout,
+    at,
+    edit rng,
+    donor => can_back_up(layout, at, donor),
+  ) {
+    layout.set(candidate.spot, candidate.variety)
+    if lack_at(layout, at) is :nothing {
+      ranking = rank(before, layout.score())
+      edit rival = best[Int(lack_at(layout, candidate.spot))]
+      if rival is not some((to_beat, _)) or ranking < to_beat { rival = (ranking, candidate) }
+    }
+
+    layout.undo_to(mark)
+  }
+
+  for (_, chosen) in best.filter_map(entry => entry) {
+    layout.set(chosen.spot, chosen.variety)
+    if chain > 1 {
+      if layout.is_gap(chosen.spot) { singles.close(edit layout, chosen.spot, chain - 1, edit rng) }
+      if layout.is_at_risk(chosen.spot) {
+        _ = back_up(edit layout, chosen.spot, chain - 1, edit rng)
+      }
+    }
+
+    is_backed_up = layout.trees[at] == receiver and lack_at(layout, at) is :nothing
+    if is_backed_up and is_gain(before, layout.score()) { return true }
+    layout.undo_to(mark)
+  }
+
+  false
+}
+
+// Works across the orchard once. It gives up on a variety after `max_work` in vain, as a backup
+// that can't be had for one of its trees often can't for any.
+pub fn provide(edit layout: Draft, max_work: Int, edit rng: random.Rng) {
+  var work_in_vain = List.filled(layout.counts.size, 0)
+  for row in layout.site.rows.sorted_by(row => (row.x, row.y)) {
+    for at in row.first..row.end() {
+      variety = layout.trees[at] else continue
+      if not layout.is_at_risk(at) or work_in_vain[variety] > max_work { continue }
+      start = layout.work
+      if not back_up(edit layout, at, max_chain, edit rng) {
+        work_in_vain[variety] += layout.work - start
+      }
+    }
+  }
+}

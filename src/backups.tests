@@ -1,0 +1,37 @@
+import ./orchard { Orchard, Variety }
+import ./samples { block, drawn, insured, picture, variety }
+
+fn provided(site: Orchard, marks: Str) -> Text {
+  var layout = drawn(site, marks), rng = random.new(1)
+  provide(edit layout, 1_000_000, edit rng)
+  picture(site, layout.trees)
+}
+
+fn crab(pollinates: [Size]) -> Variety { variety("Crab", 0, pollinates, is_pollen_only: true) }
+
+test "a backup takes an empty spot if it can, and else a wanted tree's" {
+  varieties = [variety("A", 2, []), crab([0])]
+  expect provided(insured(block([4], 6, varieties), :tree), "BAA.") == "BAAB"
+  expect provided(insured(block([3], 2, varieties), :tree), "BAA") == "BAB"
+}
+
+test "under variety, the backup is of another variety, or there's none" {
+  expect provided(
+    insured(block([4], 6, [variety("A", 2, []), crab([0]), crab([0])]), :variety),
+    "BAA.",
+  ) == "BAAC"
+  expect provided(insured(block([4], 6, [variety("A", 2, []), crab([0])]), :variety), "BAA.")
+    == "BAA."
+}
+
+test "a backup that would be at risk itself has to help more than one tree" {
+  site = insured(block([4], 6, [variety("A", 2, [2]), crab([0]), variety("C", 0, [0])]), :variety)
+  expect provided(site, "BA..") == "BA.."
+  expect provided(site, "BAA.") == "BAAC"
+}
+
+test "a backup gets a donor and a backup of its own" {
+  varieties = [variety("A", 1, []), crab([0]), variety("C", 0, [0]), crab([2]), crab([2])]
+  marks = provided(insured(block([9], 16, varieties), :variety), "BA.......")
+  expect marks.replace(".", "").bytes.sorted() == "ABCDE".bytes
+}
