@@ -10,12 +10,13 @@ import ./targets { Target }
 // counts, or the search would lower it by leaving wanted trees out. `gives_up_backups` is what
 // stops a backup from being traded for better counts.
 pub data Score {
-  gaps: Int,          // Trees that have no donor, though some variety would suit them.
-  barren: Int,        // Trees beyond the target, of `:hopeless` varieties.
-  short: Int,         // Trees that are missing from the targets.
-  last_resorts: Int,  // Trees beyond the target, of `:last_resort` varieties.
-  extra: Int,         // Trees that nobody wanted.
-  unplanted: Int,     // Wanted trees that are missing, including those that there's no room for.
+  overdrawn: Int = 0,  // Uncovered trees beyond the draft's `max_uncovered`.
+  gaps: Int,           // Trees that have no donor, though some variety would suit them.
+  barren: Int,         // Trees beyond the target, of `:hopeless` varieties.
+  short: Int,          // Trees that are missing from the targets.
+  last_resorts: Int,   // Trees beyond the target, of `:last_resort` varieties.
+  extra: Int,          // Trees that nobody wanted.
+  unplanted: Int,      // Wanted trees that are missing, including those that there's no room for.
   at_risk: Int = 0,
   mixed_rows: Int,
   breaks: Int,  // Places along a row where one spot differs from the next.
@@ -24,7 +25,7 @@ pub data Score {
 pub Score is Ordered
 
 // The fields that count trees with no pollen.
-pub fn Score.cover(self) -> (Int, Int, Int) { (@gaps, @barren, @last_resorts) }
+pub fn Score.cover(self) -> (Int, Int, Int, Int) { (@overdrawn, @gaps, @barren, @last_resorts) }
 
 // Says whether a change put more trees at risk than it added to the orchard, and not for cover.
 pub fn Score.gives_up_backups(self, before: Score) -> Bool {
@@ -40,13 +41,14 @@ pub type Draft {
   pub readonly site: Frozen<Orchard>,
   pub readonly near: Frozen<Nearby>,
   pub readonly targets: List<Target>,
-  pub readonly needs: List<Need>,  // For each variety.
+  pub readonly needs: List<Need>,        // For each variety.
   pub readonly suits: List<List<Bool>>,  // By donor, and then by receiver.
   pub readonly trees: List<VarietyId?>,  // For each spot.
-  pub readonly counts: List<Int>,  // For each variety.
-  pub readonly work: Int = 0,  // Roughly how many steps were taken. It bounds the search.
-  donors: List<Int>,  // For each spot, how many donors its tree has.
-  risks: Risks?,  // It's none if no variety needs a backup.
+  pub readonly counts: List<Int>,        // For each variety.
+  pub readonly work: Int = 0,            // Roughly how many steps were taken. It bounds the search.
+  max_uncovered: Int,
+  donors: List<Int>,                      // For each spot, how many donors its tree has.
+  risks: Risks?,                          // It's none if no variety needs a backup.
   row_counts: List<Map<VarietyId, Int>>,  // A variety is dropped when its count reaches 0.
   gaps: Int = 0,
   mixed_rows: Int = 0,
@@ -55,7 +57,7 @@ pub type Draft {
 }
 
 // Returns a draft with only the existing trees.
-pub fn Draft.new(site: Orchard) -> Draft {
+pub fn Draft.new(site: Orchard, max_uncovered: Int = orchard.max_spots) -> Draft {
   kinds = site.varieties.size
   suits = List.filled_by(kinds, donor => List.filled_by(kinds, taker => site.suits(donor, taker)))
   aims = targets.of(site)
@@ -67,6 +69,7 @@ pub fn Draft.new(site: Orchard) -> Draft {
     suits,
     trees: List.filled(site.spots.size, none),
     counts: List.filled(kinds, 0),
+    max_uncovered,
     donors: List.filled(site.spots.size, 0),
     risks: if site.needs_backup() { Risks(site) } else { none },
     row_counts: List.filled(site.rows.size, Map()),
@@ -90,10 +93,11 @@ pub fn Draft.would_back_up(self, at: Size, donor: VarietyId) -> Bool {
 }
 
 pub fn Draft.score(self) -> Score {
-  var barren = 0, short = 0, last_resorts = 0, extra = 0, unplanted = 0
+  var uncovered = @gaps, barren = 0, short = 0, last_resorts = 0, extra = 0, unplanted = 0
   for variety, count in @counts {
     target = @targets[variety]
     beyond = max(count - target.total(), 0)
+    if @needs[variety] is :hopeless | :last_resort { uncovered += count }
     if @needs[variety] is :hopeless { barren += beyond }
     if @needs[variety] is :last_resort { last_resorts += beyond }
     short += max(target.total() - count, 0)
@@ -102,6 +106,7 @@ pub fn Draft.score(self) -> Score {
   }
 
   Score {
+    overdrawn: max(uncovered - @max_uncovered, 0),
     gaps: @gaps,
     barren,
     short,

@@ -704,3 +704,143 @@ test "no backup is ordered that would go uncovered itself" with scenarios {
     }
   })
 }
+
+test "each variety gets the backup that its cell names, or else the option's" with scenarios {
+  farm = Farm {
+    rows: "1,0,0,2,5\n2,20,0,2,5\n3,40,0,2,5\n",
+    varieties: """
+      variety,wanted,pollen_only,backup
+      Honeycrisp,2,,Variety
+      Gala,2,,
+      Fuji,2,,none
+      Crab,0,yes,tree
+      Dolgo,0,yes,
+      Snowdrift,0,yes,
+      """,
+    pollination: """
+      Crab,Fuji
+      Crab,Gala
+      Crab,Honeycrisp
+      Dolgo,Honeycrisp
+      Snowdrift,Honeycrisp
+      """,
+    existing: """
+      1,1,Crab
+      1,2,Honeycrisp
+      1,3,Honeycrisp
+      2,1,Crab
+      2,2,Gala
+      2,3,Gala
+      3,1,Crab
+      3,2,Fuji
+      3,3,Fuji
+      """,
+  }
+
+  farm.with_files(() => {
+    expect run_command("farm --reach 4 --weakest 0 --backup tree") == CommandResult {
+      stdout: """
+        Reach: 4 m. Blooms overlap by at least 1 day in each season: early, late.
+        Spots: 2 new, 9 existing, 4 empty.
+        Whole rows: 0 of the 3 planted.
+        Covered: 6 of the 6 that need pollen.
+        Backed up: 4 of the 4 that need a backup.
+
+        PLANTING MAP
+        Row  1       5
+        1    c h h S*.
+        2    c g g C*.
+        3    c f f . .
+
+        H  Honeycrisp
+        G  Gala
+        F  Fuji
+        C  Crab
+        D  Dolgo
+        S  Snowdrift
+
+        Capitals are new trees, and small letters are existing ones.
+        * single pollen tree   ! not covered   . empty spot   ? at risk
+
+        Row  Spots  Trees
+        1    1      keep 1 Crab
+             2-3    keep 2 Honeycrisp
+             4      plant 1 Snowdrift *
+             5      leave empty
+        2    1      keep 1 Crab
+             2-3    keep 2 Gala
+             4      plant 1 Crab *
+             5      leave empty
+        3    1      keep 1 Crab
+             2-3    keep 2 Fuji
+             4-5    leave empty
+
+        NURSERY ORDER
+        Variety     Order  Existing  Wanted
+        Honeycrisp      0         2       2
+        Gala            0         2       2
+        Fuji            0         2       2
+        Crab            1         3       0  1 extra, for pollen
+        Dolgo           0         0       0
+        Snowdrift       1         0       0  1 extra, for pollen
+        Total           2         9       6
+
+        WEAKEST SPOTS
+        None to list.
+
+        """,
+    }
+  })
+}
+
+test "a backup displaces a wanted tree, and may be at risk itself" with scenarios {
+  farm = Farm {
+    rows: "1,0,0,2,5\n",
+    varieties: "variety,wanted,pollen_only\nHoneycrisp,4,\nGala,0,\nCrab,0,yes\n",
+    pollination: "Crab,Honeycrisp\nGala,Honeycrisp\nHoneycrisp,Gala\n",
+    existing: "1,1,Crab\n1,2,Honeycrisp\n1,3,Honeycrisp\n1,4,Honeycrisp\n",
+  }
+
+  farm.with_files(() => {
+    expect run_command("farm --reach 8 --weakest 0 --backup variety") == CommandResult {
+      exit_code: 1,
+      stdout: """
+        Reach: 8 m. Blooms overlap by at least 1 day in each season: early, late.
+        Spots: 1 new, 4 existing, 0 empty.
+        Whole rows: 0 of the 1 planted.
+        Covered: 4 of the 4 that need pollen.
+        Backed up: 3 of the 4 that need a backup.
+        WARNING: no backup for 1 tree.
+
+        PLANTING MAP
+        Row  1       5
+        1    c h h h G?
+
+        H  Honeycrisp
+        G  Gala
+        C  Crab
+
+        Capitals are new trees, and small letters are existing ones.
+        * single pollen tree   ! not covered   . empty spot   ? at risk
+
+        Row  Spots  Trees
+        1    1      keep 1 Crab
+             2-4    keep 3 Honeycrisp
+             5      plant 1 Gala *
+
+        NURSERY ORDER
+        Variety     Order  Existing  Wanted
+        Honeycrisp      0         3       4  1 short
+        Gala            1         0       0  1 extra, for pollen
+        Crab            0         1       0
+        Total           1         4       4
+
+        WEAKEST SPOTS
+        At risk:
+        Row  Spots  Variety  Depends on
+        1    5      Gala     Honeycrisp, the only variety that suits it
+
+        """,
+    }
+  })
+}

@@ -60,6 +60,11 @@ pub fn Orchard.needs_backup(self) -> Bool {
   @varieties.any(variety => variety.needed_backup() is not :unneeded)
 }
 
+// Returns the same orchard, with no backup asked for.
+pub fn Orchard.without_backups(self) -> Orchard {
+  Orchard { ..self, varieties: @varieties.map(variety => Variety { ..variety, backup: :unneeded }) }
+}
+
 pub fn Row.end(self) -> Int { @first + @size }
 
 pub fn Orchard.add_row(

@@ -1,5 +1,6 @@
 // Searches for a layout. The same orchard always gets the same one.
 import random
+import ./backups
 import ./balance
 import ./draft { Draft }
 import ./orchard { Orchard }
@@ -35,6 +36,17 @@ fn mend(edit layout: Draft, edit rng: random.Rng) {
     balance.plant_missing(edit layout)
     provide_pollen(edit layout, edit rng)
     if not layout.keep_if_better(mark, before) { return }
+  }
+}
+
+// Adds backups, and mends what they displace, for as long as that leaves fewer trees at risk.
+fn insure(edit layout: Draft, edit rng: random.Rng) {
+  while layout.score().at_risk > 0 {
+    before = layout.score()
+    mark = layout.mark()
+    backups.provide(edit layout, max_stage_work, edit rng)
+    mend(edit layout, edit rng)
+    if not backups.is_gain(before, layout.score()) { return layout.undo_to(mark) }
   }
 }
 
@@ -76,11 +88,39 @@ fn search(site: Orchard, attempts: Int) -> Draft {
   best
 }
 
+// Starts from `plain`, the plan with no backups, and never leaves more trees uncovered than it
+// does.
+fn search_with_backups(site: Orchard, plain: Plan) -> Draft {
+  var best = Draft(site, plain.uncovered_count()), rng = random.new(0)
+  for at, cell in plain.cells {
+    if cell is :new(variety) { best.set(at, variety) }
+  }
+
+  insure(edit best, edit rng)
+  best
+}
+
+fn plain_plan(site: Orchard, attempts: Int) -> Plan {
+  waste.trim(Plan(site, search(site, attempts).trees))
+}
+
 pub fn lay_out(site: Orchard, attempts: Int = max_attempts) -> Plan {
   claim identical(result.site, site)
 
   // No tree is ordered beyond the wanted counts unless some tree needs it for cover or backup.
   claim every at in 0..result.cells.size { not waste.is_wasted(result, at) }
 
-  waste.trim(Plan(site, search(site, attempts).trees))
+  if not site.needs_backup() { return plain_plan(site, attempts) }
+  plain = plain_plan(site.without_backups(), attempts)
+  made = waste.trim(Plan(site, search_with_backups(site, plain).trees))
+  if made.uncovered_count() > plain.uncovered_count() { panic("backups never cost cover") }
+  made
+}
+
+// Asking for a backup never leaves more trees uncovered than the same orchard gets with none.
+pub proof fn backups_cost_no_cover(site: Orchard, attempts: Int) {
+  claim if site.needs_backup() {
+    lay_out(site, attempts).uncovered_count()
+      <= lay_out(site.without_backups(), attempts).uncovered_count()
+  }
 }

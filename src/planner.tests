@@ -1,4 +1,4 @@
-import ./orchard { Variety }
+import ./orchard { Backup, Variety }
 import ./samples { block, picture, variety }
 
 fn trees_of(made: Plan) -> List<Size?> { made.cells.map(cell => cell.variety()) }
@@ -96,8 +96,7 @@ test "a solid block keeps most of its rows whole" {
   expect made.order[1] <= 16
 }
 
-test "a spot is left empty only if no missing tree would have pollen there" (seed: u32) {
-  site = samples.awkward(seed)
+fn expect_no_usable_spot(site: Orchard) {
   made = lay_out(site, attempts: 2)
   trees = trees_of(made)
   for id, wanted in site.varieties {
@@ -109,6 +108,10 @@ test "a spot is left empty only if no missing tree would have pollen there" (see
       expect samples.model_uncovered(site, fuller).has(at)
     }
   }
+}
+
+test "a spot is left empty only if no missing tree would have pollen there" (seed: u32) {
+  expect_no_usable_spot(samples.awkward(seed))
 }
 
 test "a donor that can't be covered itself is still planted, if existing trees depend on it" {
@@ -166,4 +169,46 @@ test "with plenty of room every wanted tree is planted, and all are covered if t
   }
 
   expect samples.model_uncovered(site, trees).is_empty() == can_cover_all
+}
+
+test "backups cost no cover, and by the model, each extra tree gives cover or backup" (seed: u32) {
+  site = samples.awkward_with_backups(seed)
+  plain = lay_out(samples.insured(site, :unneeded), attempts: 2)
+
+  // This leaves out `waste.trim`, which would hide a wasteful search.
+  trees = search_with_backups(site, plain).trees
+  uncovered = samples.model_uncovered(site, trees)
+  at_risk = samples.model_at_risk(site, trees)
+  expect uncovered.size <= samples.model_uncovered(site, trees_of(plain)).size
+  for at, tree in trees {
+    id = tree else continue
+    if site.spots[at].existing is not none { continue }
+    if trees.count(other => other == id) <= site.varieties[id].wanted { continue }
+
+    var without = copy trees
+    without[at] = none
+    expect samples.model_uncovered(site, without).any(spot => not uncovered.has(spot))
+      or samples.model_at_risk(site, without).any(spot => not at_risk.has(spot))
+  }
+}
+
+test "no spot is left empty because a missing tree would be at risk there" (seed: u32) {
+  expect_no_usable_spot(samples.awkward_with_backups(seed))
+}
+
+test "with plenty of room every wanted tree is planted, however many are at risk" (seed: u32) {
+  site = samples.insured(roomy(seed), each(Backup.tree, Backup.variety))
+  trees = trees_of(lay_out(site, attempts: 2))
+  for id, kind in site.varieties { expect trees.count(tree => tree == id) >= kind.wanted }
+}
+
+test "under variety, nothing more is ordered for trees that only one variety suits" {
+  donor = each(variety("Crab", 0, [0], is_pollen_only: true), variety("B", 0, [0]))
+  site = block([20, 20], 6, [variety("A", each(25, 40), [1]), donor])
+  expect lay_out(samples.insured(site, :variety)).order == lay_out(site).order
+}
+
+test "no second donor is ordered if it would get no pollen itself" {
+  site = block([30], 10, [variety("Bramley", 20, []), variety("Cox", 0, [0])])
+  expect lay_out(samples.insured(site, :tree)).order == [20, 2]
 }
