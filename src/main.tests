@@ -844,3 +844,84 @@ test "a backup displaces a wanted tree, and may be at risk itself" with scenario
     }
   })
 }
+
+test "whole rows are chosen to give the backup, so that no pollen tree is needed" with scenarios {
+  farm = Farm {
+    rows: "1,0,0,2,3\n2,4,0,2,3\n3,8,0,2,3\n4,12,0,2,3\n5,16,0,2,3\n",
+    varieties: """
+      variety,wanted,pollen_only,backup
+      Honeycrisp,3,,variety
+      Gala,6,,
+      Fuji,3,,
+      Crab,0,yes,
+      """,
+    pollination: """
+      Crab,Fuji
+      Crab,Gala
+      Fuji,Gala
+      Fuji,Honeycrisp
+      Gala,Fuji
+      Gala,Honeycrisp
+      Honeycrisp,Fuji
+      Honeycrisp,Gala
+      """,
+    existing: """
+      2,1,Honeycrisp
+      2,2,Honeycrisp
+      2,3,Honeycrisp
+      3,1,Gala
+      3,2,Gala
+      3,3,Gala
+      5,1,Crab
+      5,2,Crab
+      5,3,Crab
+      """,
+  }
+
+  farm.with_files(() => {
+    expect run_command("farm --reach 4 --weakest 0") == CommandResult {
+      stdout: """
+        Reach: 4 m. Blooms overlap by at least 1 day in each season: early, late.
+        Spots: 6 new, 9 existing, 0 empty.
+        Whole rows: 5 of the 5 planted.
+        Covered: 12 of the 12 that need pollen.
+        Backed up: 3 of the 3 that need a backup.
+
+        PLANTING MAP
+        Row  1
+        1    F F F
+        2    h h h
+        3    g g g
+        4    G G G
+        5    c c c
+
+        H  Honeycrisp
+        G  Gala
+        F  Fuji
+        C  Crab
+
+        Capitals are new trees, and small letters are existing ones.
+        * single pollen tree   ! not covered   . empty spot   ? at risk
+
+        Row  Spots  Trees
+        1    1-3    plant 3 Fuji
+        2    1-3    keep 3 Honeycrisp
+        3    1-3    keep 3 Gala
+        4    1-3    plant 3 Gala
+        5    1-3    keep 3 Crab
+
+        NURSERY ORDER
+        Variety     Order  Existing  Wanted
+        Honeycrisp      0         3       3
+        Gala            3         3       6
+        Fuji            3         0       3
+        Crab            0         3       0
+        Total           6         9      12
+
+        WEAKEST SPOTS
+        None to list.
+
+        """,
+    }
+  })
+}

@@ -2,7 +2,7 @@
 import random
 import ./backups
 import ./balance
-import ./draft { Draft }
+import ./draft { Draft, Score }
 import ./orchard { Orchard }
 import ./plan { Plan }
 import ./rows
@@ -55,6 +55,7 @@ fn attempt(take layout: Draft, number: Int) -> Draft {
   mixed_row_cost = mixed_row_costs[number % mixed_row_costs.size]
   rows.assign(edit layout, mixed_row_cost, max_stage_work, edit rng)
   mend(edit layout, edit rng)
+  insure(edit layout, edit rng)
   layout
 }
 
@@ -74,12 +75,14 @@ fn faults(layout: Draft) -> (Int, Int, Bool, Int, Int) {
   )
 }
 
+const faultless = (0, 0, false, 0, 0)
+
 // Returns the best of several attempts. A large orchard gets fewer of them.
 fn search(site: Orchard, attempts: Int) -> Draft {
   blank = Draft(site)
   var best = attempt(blank, 0), work = best.work
   for number in 1..attempts {
-    if work > max_retry_work or faults(best) == (0, 0, false, 0, 0) { break }
+    if work > max_retry_work or faults(best) == faultless { break }
     layout = attempt(blank, number)
     work += layout.work
     if (faults(layout), layout.score()) < (faults(best), best.score()) { best = layout }
@@ -88,15 +91,42 @@ fn search(site: Orchard, attempts: Int) -> Draft {
   best
 }
 
-// Starts from `plain`, the plan with no backups, and never leaves more trees uncovered than it
-// does.
-fn search_with_backups(site: Orchard, plain: Plan) -> Draft {
-  var best = Draft(site, plain.uncovered_count()), rng = random.new(0)
+// These outweigh any number of trees at risk: lack of cover, and wanted trees that are left out
+// while spots are empty.
+fn grave_faults(layout: Draft) -> (Int, Int, Int, Int, Int) {
+  score = layout.score()
+  left_out = min(score.unplanted, layout.trees.count(tree => tree is none))
+  (score.overdrawn, score.gaps, score.barren, left_out, score.last_resorts)
+}
+
+// Says whether `a` has fewer trees at risk than `b`, and not just for having fewer wanted trees.
+fn is_safer(a: Score, b: Score) -> Bool {
+  a.at_risk < b.at_risk and (a.at_risk == 0 or a.at_risk + a.short < b.at_risk + b.short)
+}
+
+fn is_better_insured(layout: Draft, rival: Draft) -> Bool {
+  (grave_faults(layout), is_safer(rival.score(), layout.score()), faults(layout), layout.score())
+    < (grave_faults(rival), is_safer(layout.score(), rival.score()), faults(rival), rival.score())
+}
+
+// The first attempt adds backups to `plain`, the plan with none, so that one is sure to cover as
+// well. The others start again, and choose their rows with backups in mind.
+fn search_with_backups(site: Orchard, plain: Plan, attempts: Int) -> Draft {
+  blank = Draft(site, plain.uncovered_count())
+  var best = copy blank, rng = random.new(0)
   for at, cell in plain.cells {
     if cell is :new(variety) { best.set(at, variety) }
   }
 
   insure(edit best, edit rng)
+  var work = 0
+  for number in 0..attempts {
+    if work > max_retry_work or (best.score().at_risk == 0 and faults(best) == faultless) { break }
+    layout = attempt(blank, number)
+    work += layout.work
+    if is_better_insured(layout, best) { best = layout }
+  }
+
   best
 }
 
@@ -112,7 +142,7 @@ pub fn lay_out(site: Orchard, attempts: Int = max_attempts) -> Plan {
 
   if not site.needs_backup() { return plain_plan(site, attempts) }
   plain = plain_plan(site.without_backups(), attempts)
-  made = waste.trim(Plan(site, search_with_backups(site, plain).trees))
+  made = waste.trim(Plan(site, search_with_backups(site, plain, attempts).trees))
   if made.uncovered_count() > plain.uncovered_count() { panic("backups never cost cover") }
   made
 }

@@ -176,7 +176,7 @@ test "backups cost no cover, and by the model, each extra tree gives cover or ba
   plain = lay_out(samples.insured(site, :unneeded), attempts: 2)
 
   // This leaves out `waste.trim`, which would hide a wasteful search.
-  trees = search_with_backups(site, plain).trees
+  trees = search_with_backups(site, plain, 2).trees
   uncovered = samples.model_uncovered(site, trees)
   at_risk = samples.model_at_risk(site, trees)
   expect uncovered.size <= samples.model_uncovered(site, trees_of(plain)).size
@@ -193,7 +193,11 @@ test "backups cost no cover, and by the model, each extra tree gives cover or ba
 }
 
 test "no spot is left empty because a missing tree would be at risk there" (seed: u32) {
-  expect_no_usable_spot(samples.awkward_with_backups(seed))
+  var site = samples.awkward_with_backups(seed)
+
+  // With a short reach, spots are left empty much more often.
+  site.reach = each(site.reach, 200)
+  expect_no_usable_spot(site)
 }
 
 test "with plenty of room every wanted tree is planted, however many are at risk" (seed: u32) {

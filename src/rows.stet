@@ -107,7 +107,8 @@ fn vary(take choices: List<VarietyId?>, kinds: Size, edit rng: random.Rng) -> Li
 }
 
 // Plants every variety's target in a draft that has only existing trees, and then rearranges the
-// rows to leave fewer gaps. A mixed row is taken to be as bad as `mixed_row_cost` gaps.
+// rows to leave fewer gaps and fewer trees at risk. A mixed row is taken to be as bad as
+// `mixed_row_cost` gaps, and a gap as bad as two trees at risk, since it's two donors short.
 pub fn assign(edit layout: Draft, mixed_row_cost: Int, max_work: Int, edit rng: random.Rng) {
   lanes = lanes_of(layout)
   amounts = layout.targets.map(target => target.to_plant)
@@ -119,7 +120,8 @@ pub fn assign(edit layout: Draft, mixed_row_cost: Int, max_work: Int, edit rng: 
     before = layout.score()
     pouring_work = trial * lanes.size * 30
     if layout.work - start + pouring_work > max_work { break }
-    if before.gaps == 0 and before.mixed_rows == 0 { break }
+    lacks_donors = before.gaps > 0 or before.at_risk > 0
+    if not lacks_donors and before.mixed_rows == 0 { break }
 
     mark = layout.mark()
     new_choices = vary(choices, amounts.size, edit rng)
@@ -128,12 +130,14 @@ pub fn assign(edit layout: Draft, mixed_row_cost: Int, max_work: Int, edit rng: 
       if new_runs[at] != runs[at] { plant(edit layout, lane, new_runs[at]) }
     }
 
-    // Ties help the search to move on, but without gaps they would only spoil the even spread.
-    // They don't move trees to empty rows either, as scattered rows can't share pollen trees.
+    // Ties help the search to move on, but with no lack of donors they would only spoil the even
+    // spread. They don't move trees to empty rows either, as scattered rows can't share pollen
+    // trees.
     after = layout.score()
-    added = after.gaps - before.gaps + (after.mixed_rows - before.mixed_rows) * mixed_row_cost
+    added_gaps = after.gaps - before.gaps + (after.mixed_rows - before.mixed_rows) * mixed_row_cost
+    added = 2 * added_gaps + after.at_risk - before.at_risk
     uses_same_rows = every at in 0..lanes.size { new_runs[at].is_empty() == runs[at].is_empty() }
-    if added < 0 or (added == 0 and before.gaps > 0 and uses_same_rows) {
+    if added < 0 or (added == 0 and lacks_donors and uses_same_rows) {
       (choices, runs) = (new_choices, new_runs)
     } else {
       layout.undo_to(mark)
