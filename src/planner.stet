@@ -35,18 +35,34 @@ fn mend(edit layout: Draft, edit rng: random.Rng) {
     mark = layout.mark()
     balance.plant_missing(edit layout)
     provide_pollen(edit layout, edit rng)
-    if not layout.keep_if_better(mark, before) { return }
+
+    // This isn't `keep_if_better`, as missing trees are planted however many are then at risk.
+    if layout.score() >= before { return layout.undo_to(mark) }
   }
 }
+
+fn empty_count(layout: Draft) -> Int { layout.trees.count(tree => tree is none) }
+
+// How many wanted trees are missing, of those that the empty spots would hold.
+fn left_out(layout: Draft) -> Int { min(layout.score().unplanted, empty_count(layout)) }
 
 // Adds backups, and mends what they displace, for as long as that leaves fewer trees at risk.
 fn insure(edit layout: Draft, edit rng: random.Rng) {
   while layout.score().at_risk > 0 {
     before = layout.score()
+    was_left_out = left_out(layout)
+    was_empty = empty_count(layout)
     mark = layout.mark()
     backups.provide(edit layout, max_stage_work, edit rng)
     mend(edit layout, edit rng)
-    if not backups.is_gain(before, layout.score()) { return layout.undo_to(mark) }
+
+    // Trees that have been dropped count as still at risk, or dropping them would pass for a gain.
+    var after = layout.score()
+    if left_out(layout) > was_left_out {
+      after.at_risk += max(left_out(layout) - was_left_out, empty_count(layout) - was_empty)
+    }
+
+    if not backups.is_gain(before, after) { return layout.undo_to(mark) }
   }
 }
 
@@ -95,8 +111,7 @@ fn search(site: Orchard, attempts: Int) -> Draft {
 // while spots are empty.
 fn grave_faults(layout: Draft) -> (Int, Int, Int, Int, Int) {
   score = layout.score()
-  left_out = min(score.unplanted, layout.trees.count(tree => tree is none))
-  (score.overdrawn, score.gaps, score.barren, left_out, score.last_resorts)
+  (score.overdrawn, score.gaps, score.barren, left_out(layout), score.last_resorts)
 }
 
 // Says whether `a` has fewer trees at risk than `b`, and not just for having fewer wanted trees.

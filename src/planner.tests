@@ -216,3 +216,20 @@ test "no second donor is ordered if it would get no pollen itself" {
   site = block([30], 10, [variety("Bramley", 20, []), variety("Cox", 0, [0])])
   expect lay_out(samples.insured(site, :tree)).order == [20, 2]
 }
+
+test "wanted trees aren't dropped to make the number at risk look smaller" {
+  var site = block([], 4, [variety("A", 20, []), variety("B", 0, [0, 1])])
+  site.add_row("1", -400, 114, 300, 13)
+  site.add_row("2", 800, -251, 300, 40)
+  site.add_row("3", 1200, 263, 150, 39)
+  expect lay_out(samples.insured(site, :tree), attempts: 2).order[0]
+    >= lay_out(site, attempts: 2).order[0]
+}
+
+test "trees that backups displaced are planted again, though they and their donors are at risk" {
+  var site = block([], 4, [variety("A", 60, [0, 1]), variety("B", 60, [])])
+  site.add_row("1", -800, 15, 300, 21)
+  site.add_row("2", 0, -138, 150, 35)
+  site.add_row("3", 400, -262, 300, 33)
+  expect not lay_out(samples.insured(site, :tree), attempts: 2).cells.has(:empty)
+}
