@@ -73,6 +73,7 @@ fn uncovered_table(made: Plan) -> Text? {
 // A tree at risk has one donor, or donors of one variety, so the nearest stands for them all.
 fn at_risk_table(made: Plan) -> Text? {
   site = made.site
+  if not site.needs_backup() { return none }
   ids = List.filled_by(site.varieties.size, id => VarietyId(id))
   suitable_counts = ids.map(receiver => ids.count(donor => site.suits(donor, receiver)))
   table_of_runs(made, "Depends on", at => {

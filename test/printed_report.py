@@ -5,6 +5,7 @@ The proofs stop at the plan in memory. This covers reading the sheets and printi
 """
 import collections
 import datetime
+import itertools
 import math
 import os
 import random
@@ -21,7 +22,7 @@ seen = collections.Counter()
 class Farm:
     """A random orchard, with lengths in centimetres. A place is a row's name and a spot's number."""
 
-    def __init__(self, rng, reach=None, varieties=None, blocks=1):
+    def __init__(self, rng, reach=None, varieties=None, blocks=1, backups=False):
         count = varieties or rng.randint(1, 5)
         self.names = (NAMES + [f"Seedling {number}" for number in range(count)])[:count]
         self.reach = reach or rng.randint(3, 15) * 100
@@ -54,6 +55,18 @@ class Farm:
         share = rng.choice([0, 0.1, 0.8])
         self.existing = {place: rng.choice(self.names) for place in self.points if rng.random() < share}
         self.weakest = rng.choice([0, 3, 10, 1000])
+        self.backup_option, self.backup_cells = None, {}
+        if backups:
+            self.backup_option = rng.choice([None, "none", "tree", "tree", "variety", "variety"])
+            self.backup_cells = {name: rng.choice(["", "", "", "None", "tree", "VARIETY"]) for name in self.names}
+
+    def backup(self, name):
+        if name in self.pollen_only:
+            return "none"
+        return self.backup_cells.get(name, "").lower() or self.backup_option or "none"
+
+    def needs_backup(self):
+        return any(self.backup(name) != "none" for name in self.names)
 
     def write(self):
         sheets = {
@@ -67,6 +80,9 @@ class Farm:
             "existing": ["row,spots,variety"]
             + [f"{row},{spot},{name}" for (row, spot), name in self.existing.items()],
         }
+        if self.backup_cells:
+            column = ["backup", *self.backup_cells.values()]
+            sheets["varieties"] = [f"{line},{cell}" for line, cell in zip(sheets["varieties"], column)]
         os.makedirs("farm", exist_ok=True)
         for sheet, lines in sheets.items():
             with open(f"farm/{sheet}.csv", "w", encoding="utf-8") as file:
@@ -92,6 +108,11 @@ class Farm:
             and self.squared_distance(place, other) <= self.reach**2
             and self.suits(donor, trees[place])
         ]
+
+    def survives_any_loss(self, trees, place, donors):
+        if self.backup(trees[place]) == "tree":
+            return all(any(donor != lost for donor in donors) for lost in trees)
+        return all(any(trees[donor] != lost for donor in donors) for lost in self.names)
 
     def why_uncovered(self, receiver):
         listed = [name for name in self.names if (name, receiver) in self.pairs]
@@ -120,6 +141,9 @@ class Layout:
         self.needy = {place for place, name in trees.items() if name not in farm.pollen_only}
         self.uncovered = {place for place in self.needy if not self.donors[place]}
         self.covered = self.needy - self.uncovered
+        self.insured = {place for place, name in trees.items() if farm.backup(name) != "none"}
+        self.backed_up = {place for place in self.insured if farm.survives_any_loss(trees, place, self.donors[place])}
+        self.at_risk = self.insured - self.backed_up - self.uncovered
         self.empty = len(farm.points) - len(trees)
 
         counts, kept = collections.Counter(trees.values()), collections.Counter(farm.existing.values())
@@ -158,7 +182,7 @@ def read_grid(farm, text):
     seen[f"symbols of {width}"] += 1
 
     trees, existing, drawn = {}, set(), collections.Counter()
-    marks = {"!": set(), "*": set(), " ": set()}
+    marks = {"!": set(), "?": set(), "*": set(), " ": set()}
     for heading, *lines in (panel.split("\n") for panel in text.split("\n\n") if panel.startswith("Row ")):
         margin = re.search(r"\d", heading).start()
         ruler = {number.start(): int(number[0]) for number in re.finditer(r"\d+", heading)}
@@ -191,6 +215,9 @@ def check_summary(farm, layout, text):
         f"Whole rows: {sum(len(names) == 1 for names in kinds.values())} of the {len(kinds)} planted.",
         f"Covered: {len(layout.covered)} of the {len(layout.needy)} that need pollen.",
     ]
+    if farm.needs_backup():
+        seen["uncovered tree that needs a backup"] += len(layout.insured & layout.uncovered)
+        expected.append(f"Backed up: {len(layout.backed_up)} of the {len(layout.insured)} that need a backup.")
     if layout.uncovered:
         expected.append(f"WARNING: no pollen reaches {plural(len(layout.uncovered), 'tree')}.")
     if layout.is_short_with_room:
@@ -199,6 +226,8 @@ def check_summary(farm, layout, text):
         seen["fewer missing than would fit"] += missing < layout.empty
         left_out = plural(min(missing, layout.empty), "tree")
         expected.append(f"WARNING: the plan leaves out {left_out}, for lack of pollen in the empty spots.")
+    if layout.at_risk:
+        expected.append(f"WARNING: no backup for {plural(len(layout.at_risk), 'tree')}.")
     assert text.strip().split("\n") == expected
 
 
@@ -206,7 +235,9 @@ def check_grid(farm, layout, existing, marks):
     assert sorted(place for marked in marks.values() for place in marked) == sorted(farm.points)
     assert {place: layout.trees[place] for place in existing} == farm.existing
     assert marks["!"] == layout.uncovered
-    assert marks["*"] == layout.pollen_trees() - layout.uncovered
+    assert marks["?"] == layout.at_risk
+    assert marks["*"] == layout.pollen_trees() - layout.uncovered - layout.at_risk
+    seen["pollen tree at risk"] += len(layout.pollen_trees() & layout.at_risk)
     seen["pollen tree"] += len(marks["*"])
     seen["uncovered pollen tree"] += len(layout.pollen_trees() & layout.uncovered)
 
@@ -246,9 +277,17 @@ def check_order(farm, layout, text):
 
 
 def check_nothing_is_wasted(farm, layout):
-    """If a variety has extra trees, each new one of it is the only donor of a tree that needs pollen."""
+    """If a variety has extra trees, each new one of it is all that keeps some tree covered or backed up."""
     relied_on = {layout.donors[place][0] for place in layout.covered if len(layout.donors[place]) == 1}
-    assert {place for place, name in layout.new.items() if layout.extra[name]} <= relied_on
+    backups = {
+        lost
+        for place in layout.backed_up
+        for lost in layout.donors[place]
+        if not farm.survives_any_loss(layout.trees, place, [d for d in layout.donors[place] if d != lost])
+    }
+    extra = {place for place, name in layout.new.items() if layout.extra[name]}
+    assert extra <= relied_on | backups
+    seen["extra tree that's only a backup"] += len(extra - relied_on)
 
 
 def check_empty_spots(farm, layout):
@@ -264,6 +303,32 @@ def check_uncovered(farm, layout, lines):
         assert why == farm.why_uncovered(name)
         listed += [(place, name) for place in places(row, numbers)]
     assert sorted(listed) == sorted((place, layout.trees[place]) for place in layout.uncovered)
+
+
+def check_at_risk(farm, layout, lines):
+    def depends_on(place):
+        row, spot = donor = layout.donors[place][0]
+        name = layout.trees[donor]
+        if farm.backup(layout.trees[place]) == "tree":
+            seen["depends on a tree"] += 1
+            return f"{name}, row {row}, spot {spot}"
+        if any(other != name and farm.suits(other, layout.trees[place]) for other in farm.names):
+            seen["depends on a variety"] += 1
+            return name
+        seen["depends on the only variety"] += 1
+        return f"{name}, the only variety that suits it"
+
+    expected = []
+    for row, *_, size in farm.rows:
+        entries = [
+            (spot, (row, spot) in layout.at_risk and [layout.trees[row, spot], depends_on((row, spot))])
+            for spot in range(1, size + 1)
+        ]
+        for entry, run in itertools.groupby(entries, key=lambda pair: pair[1]):
+            first, *rest = (spot for spot, _ in run)
+            if entry:
+                expected.append([row, f"{first}-{rest[-1]}" if rest else str(first), *entry])
+    assert lines == expected
 
 
 def check_covered(farm, layout, lines):
@@ -302,6 +367,7 @@ def check_weakest(farm, layout, text):
             [title], _, *lines = cells(section)
             tables[title] = lines
     check_uncovered(farm, layout, tables.pop("Not covered:", []))
+    check_at_risk(farm, layout, tables.pop("At risk:", []))
     check_covered(farm, layout, tables.pop("Covered, with the least to spare:", []))
     assert not tables
 
@@ -309,8 +375,11 @@ def check_weakest(farm, layout, text):
 def check(farm):
     farm.write()
     options = [f"--reach={farm.reach / 100}", f"--overlap={farm.overlap}", f"--weakest={farm.weakest}"]
+    if farm.backup_option:
+        options.append(f"--backup={farm.backup_option}")
     ran = subprocess.run([os.environ["PROGRAM"], "farm", *options], capture_output=True, encoding="utf-8")
-    headings = r"PLANTING MAP\n|\. empty spot\n|NURSERY ORDER\n|WEAKEST SPOTS\n"
+    risk_mark = r"   \? at risk" if farm.needs_backup() else ""
+    headings = rf"PLANTING MAP\n|\. empty spot{risk_mark}\n|NURSERY ORDER\n|WEAKEST SPOTS\n"
     summary, grid, listing, order, weakest = re.split(headings, ran.stdout)
     trees, existing, marks = read_grid(farm, grid)
     layout = Layout(farm, trees)
@@ -321,7 +390,8 @@ def check(farm):
     check_weakest(farm, layout, weakest)
     check_nothing_is_wasted(farm, layout)
     check_empty_spots(farm, layout)
-    assert ran.returncode == (1 if layout.uncovered or layout.is_short_with_room else 0)
+    assert ran.returncode == (1 if layout.uncovered or layout.is_short_with_room or layout.at_risk else 0)
+    return layout
 
 
 for seed in range(100):
@@ -343,6 +413,14 @@ for seed, varieties in enumerate([26, 26, 27, 27, 27, 40, 40, 60, 677]):
     print(varieties, "varieties, seed", seed, flush=True)
     check(Farm(random.Random(seed), varieties=varieties))
 
+# Each of these is planned again with no backups, which must cover no better.
+for seed in range(24):
+    print("backups, seed", seed, flush=True)
+    farm = Farm(random.Random(seed), backups=True)
+    uncovered = check(farm).uncovered
+    farm.backup_option, farm.backup_cells = None, {}
+    assert len(uncovered) <= len(check(farm).uncovered)
+
 print(seen)
 for thing in [
     "symbols of 2",
@@ -361,5 +439,11 @@ for thing in [
     "donors with different overlaps",
     "covered trees left unlisted",
     "no weak spots",
+    "uncovered tree that needs a backup",
+    "pollen tree at risk",
+    "extra tree that's only a backup",
+    "depends on a tree",
+    "depends on a variety",
+    "depends on the only variety",
 ]:
     assert seen[thing] > 0, f"no report had this: {thing}"
