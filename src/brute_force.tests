@@ -171,3 +171,61 @@ test "in 400 cramped orchards, the search falls no further short of the best tha
   expect total.extra <= 21
   expect total.mixed_rows <= 3
 }
+
+// Counts the trees that have no donor, whatever the table says, and those that are at risk.
+fn Judge.uncovered_and_at_risk(self, trees: [Size?]) -> (Int, Int) {
+  var uncovered = 0, at_risk = 0
+  for at, tree in trees {
+    id = tree else continue
+    if @site.varieties[id].is_pollen_only { continue }
+    var first: Size? = none, is_backed_up = false
+    for other in @neighbours[at] {
+      donor = trees[other] else continue
+      if not @site.varieties[donor].pollinates.has(id) { continue }
+      if first is none {
+        first = donor
+      } else if @site.varieties[id].backup is :tree or first != donor {
+        is_backed_up = true
+      }
+    }
+
+    if first is none { uncovered += 1 } else if not is_backed_up { at_risk += 1 }
+  }
+
+  (uncovered, at_risk)
+}
+
+// Returns how many fewer trees could be at risk, with no more of them uncovered or missing.
+fn Judge.avoidable_risk(self, found: [Size?]) -> Int {
+  (uncovered, at_risk) = @uncovered_and_at_risk(found)
+  short = @faults(found).short
+  var trees = @site.spots.map(spot => spot.existing), least = at_risk
+  while least > 0 {
+    other = @uncovered_and_at_risk(trees)
+    if other.0 <= uncovered and other.1 < least and @faults(trees).short <= short {
+      least = other.1
+    }
+
+    if not advance(@site, edit trees) { break }
+  }
+
+  at_risk - least
+}
+
+test "the judge sees the risk that a poor layout could have avoided" {
+  site = samples.insured(block([4], 6, [variety("A", 2, [1]), variety("B", 1, [0])]), :tree)
+  expect Judge(site).avoidable_risk(samples.drawn(site, "AAB.").trees) == 2
+  expect Judge(site).avoidable_risk(samples.drawn(site, "AABB").trees) == 0
+}
+
+test "in 100 cramped orchards, the search leaves no more trees needlessly at risk than it did" {
+  set_time_limit(120s)
+  var total = 0
+  for seed in 0..100 {
+    site = samples.insured(cramped(seed), if seed % 2 == 0 { :tree } else { :variety })
+    total += Judge(site).avoidable_risk(planner.lay_out(site).cells.map(cell => cell.variety()))
+  }
+
+  // This is the search's own figure, with no slack. When it improves, lower it to match.
+  expect total <= 17
+}
