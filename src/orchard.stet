@@ -57,11 +57,22 @@ pub data Orchard {
 }
 
 pub fn Orchard.needs_backup(self) -> Bool {
+  claim result == any variety in @varieties {
+    not variety.is_pollen_only and variety.backup is not :unneeded
+  }
+
   @varieties.any(variety => variety.needed_backup() is not :unneeded)
 }
 
 // Returns the same orchard, with no backup asked for.
 pub fn Orchard.without_backups(self) -> Orchard {
+  claim identical(self, Orchard { ..result, varieties: @varieties })
+  claim result.varieties.size == @varieties.size
+  claim every id, variety in result.varieties {
+    variety.backup is :unneeded
+      and identical(@varieties[id], Variety { ..variety, backup: @varieties[id].backup })
+  }
+
   Orchard { ..self, varieties: @varieties.map(variety => Variety { ..variety, backup: :unneeded }) }
 }
 

@@ -155,17 +155,15 @@ pub fn lay_out(site: Orchard, attempts: Int = max_attempts) -> Plan {
   // No tree is ordered beyond the wanted counts unless some tree needs it for cover or backup.
   claim every at in 0..result.cells.size { not waste.is_wasted(result, at) }
 
+  // Asking for a backup never leaves more trees uncovered than the same orchard gets with none.
+  claim if not site.needs_backup() { identical(result, plain_plan(site, attempts)) }
+  claim if site.needs_backup() {
+    result.uncovered_count() <= plain_plan(site.without_backups(), attempts).uncovered_count()
+  }
+
   if not site.needs_backup() { return plain_plan(site, attempts) }
   plain = plain_plan(site.without_backups(), attempts)
   made = waste.trim(Plan(site, search_with_backups(site, plain, attempts).trees))
   if made.uncovered_count() > plain.uncovered_count() { panic("backups never cost cover") }
   made
-}
-
-// Asking for a backup never leaves more trees uncovered than the same orchard gets with none.
-pub proof fn backups_cost_no_cover(site: Orchard, attempts: Int) {
-  claim if site.needs_backup() {
-    lay_out(site, attempts).uncovered_count()
-      <= lay_out(site.without_backups(), attempts).uncovered_count()
-  }
 }
