@@ -17,6 +17,13 @@ fn can_back_up(layout: Draft, at: Size, donor: VarietyId) -> Bool {
   layout.would_back_up(at, donor) and layout.needs[donor] is :nothing | :coverable
 }
 
+// Says whether any tree at risk could have a backup, wherever that had to stand.
+pub fn has_avoidable_risk(layout: Draft) -> Bool {
+  any at in 0..layout.trees.size {
+    layout.is_at_risk(at) and any donor in 0..layout.counts.size { layout.would_back_up(at, donor) }
+  }
+}
+
 // Lower is better.
 type Rank = (Int, Int, Score)
 

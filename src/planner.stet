@@ -133,7 +133,11 @@ fn search_with_backups(site: Orchard, plain: Plan, attempts: Int) -> Draft {
     if cell is :new(variety) { best.set(at, variety) }
   }
 
+  // Starting again would only shuffle a plan that has every backup that it can have.
+  is_worth_retrying = backups.has_avoidable_risk(best)
   insure(edit best, edit rng)
+  if not is_worth_retrying { return best }
+
   var work = 0
   for number in 0..attempts {
     if work > max_retry_work or (best.score().at_risk == 0 and faults(best) == faultless) { break }

@@ -233,3 +233,9 @@ test "trees that backups displaced are planted again, though they and their dono
   site.add_row("3", 400, -262, 300, 33)
   expect not lay_out(samples.insured(site, :tree), attempts: 2).cells.has(:empty)
 }
+
+test "a plan that has every backup that it can have is left as it is" {
+  site = block([7, 7, 7, 7], 9, [variety("A", 17, [1]), variety("B", 9, [0])])
+  expect lay_out(samples.insured(site, each(Backup.tree, Backup.variety))).cells
+    == lay_out(site).cells
+}
