@@ -45,6 +45,7 @@ None.
 - A wanted tree is never left out just because it would be at risk.
 - No extra tree is ordered as a backup if it would go uncovered itself, or if as many trees would be
   at risk with it as without, counting itself.
+- If the plan with no backups already has them all, it's kept as it is.
 - The words of `--backup` are in small letters. Only the sheet's may be in capitals. A pollen-only
   variety's cell is checked like any other, and then has no effect.
 - The report speaks of backups if any listed variety needs one, even one with no trees.

@@ -5,19 +5,22 @@ its bloom. It gives whole rows to varieties where it can, inserts single pollen 
 remain, and prints a planting map, a nursery order and the weakest spots.
 
 A tree is **covered** if one other tree is listed as pollinating it, stands within reach, and
-flowers with it in every season that you supply.
+flowers with it in every season that you supply. You can also ask for a [backup](#backups), so that
+one loss leaves no tree without pollen.
 
 ## Running it
 
     stet build -o tmp/orchard
     tmp/orchard example
     tmp/orchard example --reach 10 --overlap 3 --weakest 5
+    tmp/orchard example --backup variety
 
 | Option | Default | Meaning |
 |-|-|-|
 | `--reach METRES` | 15 | How far a donor may be from a tree, in a straight line |
 | `--overlap DAYS` | 1 | How many days two blooms must share in each season |
-| `--weakest N` | 10 | How many of the weakest covered trees to list. Uncovered ones are all listed |
+| `--weakest N` | 10 | How many of the weakest covered trees to list. Those that are uncovered or at risk are all listed |
+| `--backup LOSS` | `none` | The loss that each tree's pollen must survive: `none`, `tree` or `variety` |
 
 Here is part of the report on `example`, whose data is made up. Small letters are existing trees,
 `*` marks a single pollen tree, and `!` would mark a tree that isn't covered.
@@ -42,12 +45,26 @@ Here is part of the report on `example`, whose data is made up. Small letters ar
     Evereste crab      3         0       0  3 extra, for pollen
     Total            150        34     184
 
-It exits with 0 if every tree that needs pollen is covered. It exits with 1, after printing the
-report, if some tree isn't, or if wanted trees were left out because the empty spots get no pollen.
-A mistake in the input gives 2, and output that couldn't be written gives 3.
+It exits with 1, after printing the report, if some tree that needs pollen isn't covered, if one is
+at risk, or if wanted trees were left out because the empty spots get no pollen. Otherwise a plan
+gives 0. A mistake in the input gives 2, and output that couldn't be written gives 3.
 
 In a cramped orchard where three varieties pollinate one another only in a ring, the plan may leave a
 tree uncovered that another layout would cover. It's reported like any other, with exit code 1.
+
+## Backups
+Under `tree`, a tree is **backed up** if it has two or more donors. Under `variety`, it must have
+donors of two or more varieties. A covered tree that needs a backup and has none is **at risk**. The
+`backup` column of varieties.csv overrides the option for one variety's trees, and a pollen-only
+variety never needs a backup.
+
+Cover comes first, and then having few trees at risk. Backups come from the choice of whole rows
+where they can, and else from single pollen trees, which may displace wanted ones. A wanted tree is
+never left out just because it would be at risk. A solid block of 2,000 spots that takes 15 crabs
+with no backup takes about 30 with one.
+
+If some variety needs a backup, the report counts the trees that are backed up, and warns of any at
+risk. The grid marks those with `?`, and the weakest spots list each with what it depends on.
 
 ## The input
 The folder holds CSV files in UTF-8, as a spreadsheet saves them. Copy `example` to start.
@@ -55,7 +72,7 @@ The folder holds CSV files in UTF-8, as a spreadsheet saves them. Copy `example`
 | File | Columns | Meaning |
 |-|-|-|
 | rows.csv | `row,x,y,spacing,spots` | Rows are parallel. A row's spot 1 is at (`x`, `y`), and each next spot is `spacing` further along y. Lengths are metres, with up to two decimals |
-| varieties.csv | `variety,wanted,pollen_only` | `wanted` includes existing trees. A variety with 0 is only ordered for its pollen. `pollen_only` is optional: `yes` means that it needs no donor itself, as with a crab apple |
+| varieties.csv | `variety,wanted,pollen_only,backup` | `wanted` includes existing trees. A variety with 0 is only ordered for its pollen. `pollen_only` is optional: `yes` means that it needs no donor itself, as with a crab apple. `backup` is optional too: `none`, `tree` or `variety`, in capitals or not, or empty to follow `--backup` |
 | bloom.csv | `variety,season,first,last` | The first and last days in flower, as in `2024-04-18`. Name any seasons, such as `early` and `late`, and give every variety dates in each |
 | pollination.csv | `donor,pollinates` | `Cox,Bramley; Discovery` says that Cox's pollen works on those two, which share one cell. It says nothing about their pollen |
 | existing.csv | `row,spots,variety` | Optional. `spots` is a number or a range, as in `1-24`. For a tree outside the rows, add a row with one spot |
@@ -74,7 +91,8 @@ to be a mistyped month. If yours really is longer, give its main 30 days. A seas
 more than 183 days is refused too. Other mistyped dates can't be detected, so check them yourself.
 
 An orchard can have a million spots, which takes about half a minute at the default reach. A few
-thousand take a second or two. The time grows with the number of spots within reach of each.
+thousand take a second or two. The time grows with the number of spots within reach of each. With
+backups, a few thousand take about five seconds, and a million a minute or two.
 
 ## What's proved, and what's tested
 These are proved of every plan, whatever layout the search proposes:
@@ -84,14 +102,23 @@ These are proved of every plan, whatever layout the search proposes:
   direction, within reach, and in flower with it for long enough in every season.
 - A tree is recorded as uncovered exactly when it has no such donor and isn't `pollen_only`.
 - A covered tree's number of donors, its nearest donor and its best overlap are the true ones.
-- The weakest covered trees are ranked by those three, and none is passed over for a stronger one.
+- A covered tree that needs a backup is recorded as backed up exactly when it has two donors, or under
+  `variety` donors of two varieties, and otherwise as at risk.
+- A tree that's called backed up still has a donor after the loss of any one tree, and under `variety`
+  after the loss of any one variety's pollen.
+- The weakest covered trees are ranked by their donors, overlap and nearest donor, and none is passed
+  over for a stronger one.
 - The order for each variety equals the number of its new trees on the map. What it's short or extra
   is measured from the wanted count, less the existing trees.
 - Every existing tree is on the map at its own spot, with its own variety, and isn't ordered.
 - If the map has more of a variety than was wanted, each new tree of it is the only donor of some
-  tree that needs pollen.
+  tree that needs pollen, or some tree would go from backed up to at risk without it.
 - A plan is judged to lack pollen exactly when a tree is uncovered, or when a wanted tree is missing
-  and a spot is empty.
+  and a spot is empty. It's judged to lack a backup exactly when a tree is at risk.
+
+That asking for a backup leaves no more trees uncovered is checked on every run. The program first
+makes the plan with none, and holds the search to that plan's number. It's proved that no plan
+exceeds it, but only because the program would stop if one did. That it doesn't stop is tested.
 
 Apart from that check of a bloom's dates, the proofs start at the orchard that was read from the
 files, and they stop at the plan in memory. They don't say that the plan is a good one, and one with
@@ -100,7 +127,8 @@ no new trees would satisfy them.
 These are only tested:
 - Reading the files, printing the report, and the exit code. On random orchards, a script reads back
   the summary, the warnings, the map and its marks, the planting list, the order and its notes, and
-  the weakest spots, and checks them against the input files.
+  the weakest spots, and checks them against the input files. That includes pointing out every tree
+  at risk.
 - That a folder with anything whose name begins with "existing" gets no plan unless its existing.csv
   was read.
 - That extra trees aren't ordered just to pollinate one another, that a spot is left empty only if
@@ -108,6 +136,12 @@ These are only tested:
 - That a new tree that some variety suits goes without pollen only if another tree depends on it.
 - That every wanted tree is planted in a block with twice the room that's needed, whatever the table
   says, and that all of them are covered there if the table allows it.
+- That with backups too, every wanted tree is planted in such a block, and no spot is left empty
+  where a missing tree would get pollen.
+- That a block of 20 rows of 100 with two suitable crabs has no tree at risk, and at most 40 crabs.
+  Elsewhere the search may leave a tree at risk that another layout would back up, most often when
+  the reach takes in only the next tree or two. In 100 orchards of eight spots, better layouts would
+  have 17 fewer at risk in all, and a test fails if that grows.
 - How good the layout is. The search may miss the one with the fewest pollen trees or mixed rows, or
   the most wanted trees. In a cramped orchard, or where three varieties pollinate one another only in
   a ring, it may miss one that covers every tree. A test compares it with every possible layout of
