@@ -1,7 +1,13 @@
 # Notes
 
 ## Open questions about the spec
-None.
+Should a given row be filled even if that buys trees beyond the wanted count that no tree needs? The
+ticket for given rows says to fill them, but doesn't lift rule 6, so rule 6 is kept. That leaves spots
+of a given row empty in two cases, and in both, raising `wanted` fills them:
+- The given rows have more free spots than their variety lacks. A row of 6 that's given to Fuji, with
+  4 wanted, gets 4.
+- The variety is also needed as a pollen tree in other rows, and its wanted count doesn't stretch to
+  both. With 6 Fuji wanted and 1 needed elsewhere, that row gets 5.
 
 ## Rules that must always hold
 1. A tree is called covered only if one other tree is compatible with it, is within reach, and blooms
@@ -19,6 +25,8 @@ None.
    under `variety` any one variety's pollen.
 10. Every tree at risk is pointed out to me.
 11. Asking for a backup never leaves more trees uncovered than the same orchard gets with none.
+12. I'm never told to plant another variety in a row that I gave.
+13. If I give no row, every answer is exactly what it was before rows could be given.
 
 ## Other rules
 - One donor must serve in every season. A tree with one neighbour for early springs and another for
@@ -31,15 +39,20 @@ None.
 - Where a wanted variety's only donor gets no pollen itself, that donor is ordered, and reported as
   not covered. Where another donor can be covered, it's preferred.
 - A cramped ring of three varieties may leave a tree uncovered, so long as that's reported.
-- If more trees are wanted than there are free spots, the varieties share the spots in proportion to
-  how many each still lacks. If fewer are wanted, the spare spots stay empty.
+- Given rows are filled first. If more trees are then wanted than the other rows have free spots, the
+  varieties share those in proportion to how many each still lacks. If fewer are wanted, the spare
+  spots stay empty.
+- An existing tree of another variety stays in a given row, and the spots around it are filled.
+- Where a given row can't be full, spots with no pollen are the first to stay empty.
+- Another donor is preferred to a pollen tree that would leave a spot of a given row empty.
 - A pollen tree takes a planting spot, so in a full orchard it displaces a wanted tree. The order
   shows both, as "extra" and "short".
 - If wanted trees are missing while spots are empty, the warning counts only as many as would fit.
-  The order shows all that are short.
+  The order shows all that are short. An empty spot in a row that's given to another variety doesn't
+  count, for the warning or the exit code.
 - A variety that nothing can pollinate is still planted as wanted, and reported as not covered, since
-  the likeliest cause is a gap in the table. Any other new tree is left out rather than planted
-  without pollen, unless another tree depends on it.
+  the likeliest cause is a gap in the table. Any other new tree outside the given rows is left out
+  rather than planted without pollen, unless another tree depends on it.
 - Cover comes first, then having few trees at risk, and then the other aims. Backups come from whole
   rows where they can, and else from single pollen trees, which may displace wanted ones.
 - A wanted tree is never left out just because it would be at risk.
