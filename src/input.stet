@@ -13,7 +13,15 @@ type SpotCount = Int where 1 <= it <= max_spots
 // The text of each file.
 pub data Sheets { varieties: Text, bloom: Text, pollination: Text, rows: Text, existing: Text = "" }
 
-data RowRecord { row: Name, x: Position, y: Position, spacing: Distance, spots: SpotCount }
+data RowRecord {
+  row: Name,
+  x: Position,
+  y: Position,
+  spacing: Distance,
+  spots: SpotCount,
+  variety: Text?,
+}
+
 data ExistingRecord { row: Name, spots: Text, variety: Name }
 RowRecord is csv.Csv
 ExistingRecord is csv.Csv
@@ -32,21 +40,24 @@ pub fn read(
     min_overlap,
   }
 
-  row_names = read_rows(edit site, sheets.rows)
+  row_names = read_rows(edit site, sheets.rows, catalogue.names)
   refuse_overlapping_rows(site)
   read_existing(edit site, sheets.existing, row_names, catalogue.names)
   site
 }
 
-fn read_rows(edit site: Orchard, text: Str) -> Names {
+fn read_rows(edit site: Orchard, text: Str, variety_names: Names) -> Names {
   var names = Names(:rows)
-  for (line, record) in sheet.records<RowRecord>(:rows, text) {
+  for (line, record) in sheet.records<RowRecord>(:rows, text, ["variety"]) {
     if site.spots.size + record.spots > max_spots {
       fail line.mistake("the rows have more than {max_spots.with_commas()} spots in all")
     }
 
     names.add(record.row, line)
-    site.add_row(record.row, record.x.units, record.y.units, record.spacing.units, record.spots)
+    given = if record.variety is some(name) { some(variety_names.id(name, line)) } else { none }
+    site.add_row(
+      record.row, record.x.units, record.y.units, record.spacing.units, record.spots, given,
+    )
   }
 
   if site.rows.is_empty() { fail Mistake { sheet: :rows, message: "no rows are listed" } }

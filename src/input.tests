@@ -139,3 +139,22 @@ test "two spellings of one heading are refused, and other headings are ignored" 
   varieties = "variety,wanted,{one}s,{other}-too\nCox,10,yes,yes\nGala,3,,\n"
   expect read(Sheets { ..plain, varieties }, 1500, 1) == read(plain, 1500, 1)
 }
+
+fn rows_given_to(west: Str, east: Str) -> Text {
+  "row,x,y,spacing,spots,Variety\nWest,0,0,2.5,4,{west}\nEast,4.25,-1,3,2,{east}\n"
+}
+
+test "a row is given to the variety that it names, in capitals or not" {
+  site = read(sheets(rows_given_to("", each("Gala", "GALA", " gala ")), ""), 1500, 1)
+  expect site.spots.map(spot => spot.given) == [none, none, none, none, some(1), some(1)]
+}
+
+test "empty cells give no row, just as if there were no such column" {
+  expect read(sheets(rows_given_to("", each("", " ", `""`)), ""), 1500, 1)
+    == read(sheets(two_rows, ""), 1500, 1)
+}
+
+test "a row can't be given to a variety that isn't listed" {
+  expect complaint(rows_given_to("Cox", "Fuji"))
+    == `rows.csv, line 3: "Fuji" isn't in varieties.csv`
+}

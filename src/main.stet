@@ -16,7 +16,7 @@ const exit_output_lost: u8 = 3
 // a planting map, a nursery order and the weakest spots.
 //
 // FOLDER holds these CSV files, with these headings:
-//   rows.csv         row,x,y,spacing,spots
+//   rows.csv         row,x,y,spacing,spots (and variety, to give a row to one)
 //   varieties.csv    variety,wanted (and pollen_only and backup, if you like)
 //   bloom.csv        variety,season,first,last
 //   pollination.csv  donor,pollinates

@@ -45,7 +45,13 @@ pub fn Variety.needed_backup(self) -> Backup {
 pub data Row { name: Text, x: Coordinate, y: Coordinate, spacing: Length, first: Size, size: Size }
 
 // A place for one tree.
-pub data Spot { row: Size, x: Coordinate, y: Coordinate, existing: VarietyId? = none }
+pub data Spot {
+  row: Size,
+  x: Coordinate,
+  y: Coordinate,
+  existing: VarietyId? = none,
+  given: VarietyId? = none,  // The variety that the grower gave its row to.
+}
 
 pub data Orchard {
   seasons: List<Text>,
@@ -85,6 +91,7 @@ pub fn Orchard.add_row(
   y: Coordinate,
   spacing: Length,
   size: TreeCount,
+  given: VarietyId? = none,
 ) {
   // The row's spots are evenly spaced from its start, and the other rows' spots are left alone.
   claim @spots.size == (old @spots).size + size and (old @spots).is_prefix_of(@spots)
@@ -93,11 +100,12 @@ pub fn Orchard.add_row(
       and spot.x == x
       and spot.y == y + step * spacing
       and spot.existing is none
+      and spot.given == given
   }
 
   row = @rows.size
   @rows.push(Row { name, x, y, spacing, first: @spots.size, size })
-  for step in 0..size { @spots.push(Spot { row, x, y: y + step * spacing }) }
+  for step in 0..size { @spots.push(Spot { row, x, y: y + step * spacing, given }) }
 }
 
 pub spec fn is_in_flower(bloom: Bloom, day: Int) -> Bool { bloom.first <= day <= bloom.last }
