@@ -15,7 +15,7 @@ fn untidiness(layout: Draft, at: Size, tree: VarietyId?) -> Int {
 }
 
 fn is_unwanted(layout: Draft, at: Size) -> Bool {
-  layout.is_free(at)
+  layout.allows(at, none)
     and layout.trees[at] is some(variety)
     and layout.counts[variety] > layout.targets[variety].limit
 }
@@ -24,7 +24,7 @@ fn is_unwanted(layout: Draft, at: Size) -> Bool {
 fn helps_counts(layout: Draft, at: Size, tree: VarietyId?) -> Bool {
   variety = tree else return is_unwanted(layout, at)
   is_spare = layout.trees[at] is not some(was) or layout.counts[was] > layout.targets[was].total()
-  layout.is_free(at) and is_spare and layout.counts[variety] < layout.targets[variety].total()
+  is_spare and layout.counts[variety] < layout.targets[variety].total() and layout.allows(at, tree)
 }
 
 // Makes the change if it helps the counts, and leaves no more gaps than before.
@@ -67,7 +67,9 @@ fn use_empty_spots(edit layout: Draft) {
   for variety in 0..layout.counts.size {
     for at in 0..layout.trees.size {
       if layout.counts[variety] >= layout.targets[variety].limit { break }
-      if layout.trees[at] is none { _ = layout.set_if_better(at, variety) }
+      if layout.trees[at] is none and layout.allows(at, variety) {
+        _ = layout.set_if_better(at, variety)
+      }
     }
   }
 }
@@ -116,7 +118,7 @@ fn try_removing(edit layout: Draft, start: Size) {
 
 fn remove_where(edit layout: Draft, is_suspect: fn(Draft, Size) -> Bool) {
   for at in 0..layout.trees.size {
-    if layout.is_free(at) and is_suspect(layout, at) { try_removing(edit layout, at) }
+    if layout.allows(at, none) and is_suspect(layout, at) { try_removing(edit layout, at) }
   }
 }
 
@@ -146,7 +148,7 @@ pub fn regroup(edit layout: Draft, max_work: Int) {
     mark = layout.mark()
     layout.set(at, none)
     for spot in layout.near.list(at) {
-      if layout.is_free(spot) and layout.is_gap(spot) { layout.set(spot, none) }
+      if layout.allows(spot, none) and layout.is_gap(spot) { layout.set(spot, none) }
     }
 
     restore_counts(edit layout)

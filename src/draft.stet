@@ -47,6 +47,7 @@ pub type Draft {
   pub readonly counts: List<Int>,        // For each variety.
   pub readonly work: Int = 0,            // Roughly how many steps were taken. It bounds the search.
   max_uncovered: Int,
+  given_counts: List<Int>,                // For each variety, its new trees in given rows.
   donors: List<Int>,                      // For each spot, how many donors its tree has.
   risks: Risks?,                          // It's none if no variety needs a backup.
   row_counts: List<Map<VarietyId, Int>>,  // A variety is dropped when its count reaches 0.
@@ -70,6 +71,7 @@ pub fn Draft.new(site: Orchard, max_uncovered: Int = orchard.max_spots) -> Draft
     trees: List.filled(site.spots.size, none),
     counts: List.filled(kinds, 0),
     max_uncovered,
+    given_counts: List.filled(kinds, 0),
     donors: List.filled(site.spots.size, 0),
     risks: if site.needs_backup() { Risks(site) } else { none },
     row_counts: List.filled(site.rows.size, Map()),
@@ -80,6 +82,15 @@ pub fn Draft.new(site: Orchard, max_uncovered: Int = orchard.max_spots) -> Draft
 }
 
 pub fn Draft.is_free(self, at: Size) -> Bool { @site.spots[at].existing is none }
+
+// Says whether the search may put this in a spot. A given row takes only its own variety, and keeps
+// as many of those as are wanted there, however much better the score would be without them.
+pub fn Draft.allows(self, at: Size, tree: VarietyId?) -> Bool {
+  if not @is_free(at) { return false }
+  variety = @site.spots[at].given else return true
+  if tree is not none { return tree == variety }
+  @given_counts[variety] > @targets[variety].in_given_rows()
+}
 
 pub fn Draft.is_gap(self, at: Size) -> Bool {
   @donors[at] == 0 and @trees[at] is some(variety) and @needs[variety] is :coverable
@@ -127,7 +138,7 @@ pub fn Draft.sides(self, at: Size) -> [Size?; 2] {
 
 // Plants a tree in a free spot, or empties it.
 pub fn Draft.set(edit self, at: Size, tree: VarietyId?) {
-  require @is_free(at)
+  require @is_free(at) and @site.spots[at].admits(tree)
 
   if @trees[at] == tree { return }
   @history.push(Change { spot: at, was: @trees[at] })
@@ -173,6 +184,10 @@ fn Draft.put(edit self, at: Size, tree: VarietyId?) {
   if tree is some(variety) {
     @counts[variety] += 1
     in_row.increment(variety)
+  }
+
+  if @is_free(at) and @site.spots[at].given is some(variety) {
+    @given_counts[variety] += if tree is none { -1 } else { 1 }
   }
 
   @gaps -= Int(@is_gap(at))

@@ -53,6 +53,11 @@ pub data Spot {
   given: VarietyId? = none,  // The variety that the grower gave its row to.
 }
 
+// Says whether its row may be planted with this. Any row may have an empty spot.
+pub fn Spot.admits(self, tree: VarietyId?) -> Bool {
+  @given is none or tree is none or tree == @given
+}
+
 pub data Orchard {
   seasons: List<Text>,
   varieties: List<Variety>,

@@ -3,6 +3,7 @@ import random
 import ./backups
 import ./balance
 import ./draft { Draft, Score }
+import ./given
 import ./orchard { Orchard }
 import ./plan { Plan }
 import ./rows
@@ -41,7 +42,15 @@ fn mend(edit layout: Draft, edit rng: random.Rng) {
   }
 }
 
-fn empty_count(layout: Draft) -> Int { layout.trees.count(tree => tree is none) }
+// It leaves out the given rows, as they're no room for another variety.
+fn empty_count(layout: Draft) -> Int {
+  var count = 0
+  for at, tree in layout.trees {
+    if tree is none and layout.site.spots[at].given is none { count += 1 }
+  }
+
+  count
+}
 
 // How many wanted trees are missing, of those that the empty spots would hold.
 fn left_out(layout: Draft) -> Int { min(layout.score().unplanted, empty_count(layout)) }
@@ -69,6 +78,7 @@ fn insure(edit layout: Draft, edit rng: random.Rng) {
 fn attempt(take layout: Draft, number: Int) -> Draft {
   var rng = random.new(number)
   mixed_row_cost = mixed_row_costs[number % mixed_row_costs.size]
+  given.fill(edit layout)
   rows.assign(edit layout, mixed_row_cost, max_stage_work, edit rng)
   mend(edit layout, edit rng)
   insure(edit layout, edit rng)

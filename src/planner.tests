@@ -239,3 +239,38 @@ test "a plan that has every backup that it can have is left as it is" {
   expect lay_out(samples.insured(site, each(Backup.tree, Backup.variety))).cells
     == lay_out(site).cells
 }
+
+fn planned(site: Orchard) -> Text { picture(site, trees_of(lay_out(site))) }
+
+test "the other rows share what the given rows leave lacking" {
+  site = block([4, 2, 4], 10, [variety("A", 8, [1]), variety("B", 8, [0])])
+  expect lay_out(samples.give(site, "A..")).order == [6, 4]
+}
+
+test "a given row takes no pollen tree, though its own trees go uncovered" {
+  crab = variety("Crab", 0, [0], is_pollen_only: true)
+  site = block([3, 3, 3], 4, [variety("A", 9, []), crab])
+  expect planned(samples.give(site, "AAA")) == "AAA AAA AAA"
+  expect planned(samples.give(site, "AA.")) == "AAA AAA BBB"
+}
+
+test "a given row that no pollen can reach is filled, though other rows have room" {
+  site = block([2, 2, 2, 2], 2, [variety("A", 2, [1]), variety("B", 0, [0])])
+  expect planned(samples.give(site, "A...")) == "AA .. .. .."
+}
+
+test "the other rows are placed to give a given row its pollen, and to have some from it" {
+  site = block([3, 3, 3, 3], 4, [variety("A", 3, [1]), variety("B", 3, [0])])
+  expect planned(samples.give(site, "...A")) == "... ... BBB AAA"
+}
+
+test "the search puts nothing else in a given row, and fills it as far as is wanted" (seed: u32) {
+  site = samples.awkward_with_given_rows(seed)
+  trees = attempt(Draft(site), seed % 4).trees
+  for at, spot in site.spots {
+    id = spot.given else continue
+    if spot.existing is not none or trees[at] == id { continue }
+    expect trees[at] is none
+    expect trees.count(tree => tree == id) >= site.varieties[id].wanted
+  }
+}

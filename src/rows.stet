@@ -14,6 +14,7 @@ data Run { variety: VarietyId, size: Int }
 fn lanes_of(layout: Draft) -> List<Lane> {
   var lanes = List<Lane>()
   for row in layout.site.rows.sorted_by(row => (row.x, row.y)) {
+    if layout.site.spots[row.first].given is not none { continue }
     spots =
       List.filled_by(row.size, step => Size(row.first + step)).filter(at => layout.is_free(at))
     kinds = Set.of(layout.site.spots[row.first..row.end()].filter_map(spot => spot.existing)).keys()
@@ -106,12 +107,13 @@ fn vary(take choices: List<VarietyId?>, kinds: Size, edit rng: random.Rng) -> Li
   choices
 }
 
-// Plants every variety's target in a draft that has only existing trees, and then rearranges the
-// rows to leave fewer gaps and fewer trees at risk. A mixed row is taken to be as bad as
-// `mixed_row_cost` gaps, and a gap as bad as two trees at risk, since it's two donors short.
+// Plants the rest of every variety's target in the rows that aren't given, which have only existing
+// trees so far, and then rearranges those rows to leave fewer gaps and fewer trees at risk. A mixed
+// row is taken to be as bad as `mixed_row_cost` gaps, and a gap as bad as two trees at risk, since
+// it's two donors short.
 pub fn assign(edit layout: Draft, mixed_row_cost: Int, max_work: Int, edit rng: random.Rng) {
   lanes = lanes_of(layout)
-  amounts = layout.targets.map(target => target.to_plant)
+  amounts = layout.targets.map(target => target.to_plant - target.in_given_rows())
   var choices = interleave(lanes, amounts), runs = pour(lanes, choices, amounts)
   for at, lane in lanes { plant(edit layout, lane, runs[at]) }
 

@@ -81,6 +81,34 @@ pub fn awkward_with_backups(seed: Int) -> Orchard {
   site
 }
 
+// Gives rows away, by a mark for each. A is the first variety, and a dot leaves the row alone.
+pub fn give(take site: Orchard, marks: Str) -> Orchard {
+  for edit spot in site.spots {
+    if marks[spot.row] != '.' { spot.given = Size(marks[spot.row] - 'A') }
+  }
+
+  site
+}
+
+// An awkward orchard, with or without backups, in which some rows or all of them are given. Often a
+// variety's wanted count is just what fills its rows.
+pub fn awkward_with_given_rows(seed: Int) -> Orchard {
+  var rng = random.new(seed + 2), marks = ""
+  var site = if rng.chance(0.5) { awkward(seed) } else { awkward_with_backups(seed) }
+  share_given = if rng.chance(0.1) { 1.0 } else { 0.4 }
+  for _ in site.rows {
+    marks.push(if rng.chance(share_given) { u8(65 + rng.below(site.varieties.size)) } else { '.' })
+  }
+
+  site = give(site, marks)
+  for id in 0..site.varieties.size {
+    held = site.spots.count(spot => (spot.existing else spot.given) == id)
+    if held > 0 and rng.chance(0.4) { site.varieties[id].wanted = held }
+  }
+
+  site
+}
+
 // Looks at every tree and every day, and returns the spots of the donors of the tree at `at`.
 pub fn model_donors(site: Orchard, trees: [Size?], at: Size) -> List<Size> {
   var donors = List<Size>()

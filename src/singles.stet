@@ -20,10 +20,13 @@ pub fn candidates(
   edit rng: random.Rng,
   would_help: fn(VarietyId) -> Bool,
 ) -> List<Candidate> {
-  spots = layout.near.list(at).filter(spot => layout.is_free(spot))
+  spots = layout.near.list(at)
   var found = List<Candidate>()
   for variety in 0..layout.suits.size {
-    if would_help(variety) { found.extend(spots.map(spot => Candidate { spot, variety })) }
+    if not would_help(variety) { continue }
+    for spot in spots {
+      if layout.allows(spot, variety) { found.push(Candidate { spot, variety }) }
+    }
   }
 
   rng.sample(found, min(found.size, max_candidates))

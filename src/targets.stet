@@ -3,11 +3,15 @@ import ./orchard { Orchard, TreeCount }
 
 pub data Target {
   existing: Int,
-  to_plant: Int,  // Its share of the free spots, if there's no room for all that's wanted.
-  limit: Int,     // Any tree beyond this many is one that nobody wanted.
+  given_spots: Int,  // The free spots in the rows that are given to it.
+  to_plant: Int,     // Its trees in those, and its share of the other free spots.
+  limit: Int,        // Any tree beyond this many is one that nobody wanted.
 }
 
 pub fn Target.total(self) -> Int { @existing + @to_plant }
+
+// How many of the trees to plant go in the rows that are given to it.
+pub fn Target.in_given_rows(self) -> Int { min(@given_spots, @limit - @existing) }
 
 pub spec fn existing_count(site: Orchard, id: Int) -> Int {
   site.spots.count(spot => spot.existing is some(variety) and variety == id)
@@ -25,6 +29,15 @@ pub fn existing_counts(site: Orchard) -> List<Int> {
   counts
 }
 
+fn given_spot_counts(site: Orchard) -> List<Size> {
+  var counts = List.filled(site.varieties.size, Size(0))
+  for spot in site.spots {
+    if spot.existing is none and spot.given is some(variety) { counts[variety] += 1 }
+  }
+
+  counts
+}
+
 pub fn of(site: Orchard) -> List<Target> {
   claim result.size == site.varieties.size
 
@@ -32,16 +45,20 @@ pub fn of(site: Orchard) -> List<Target> {
   claim every id, target in result {
     target.existing == existing_count(site, id)
       and target.limit == max(site.varieties[id].wanted, target.existing)
-      and 0 <= target.to_plant <= target.limit - target.existing
+      and 0 <= target.in_given_rows() <= target.to_plant <= target.limit - target.existing
   }
 
   existing = existing_counts(site)
   lacking =
     List.filled_by(existing.size, id => TreeCount(max(site.varieties[id].wanted - existing[id], 0)))
-  to_plant = share(site.spots.size - existing.sum(), lacking)
+  given_spots = given_spot_counts(site)
+  still_lacking =
+    List.filled_by(existing.size, id => TreeCount(max(lacking[id] - given_spots[id], 0)))
+  shares = share(site.spots.size - existing.sum() - given_spots.sum(), still_lacking)
   List.filled_by(existing.size, id => Target {
     existing: existing[id],
-    to_plant: to_plant[id],
+    given_spots: given_spots[id],
+    to_plant: min(given_spots[id], lacking[id]) + shares[id],
     limit: existing[id] + lacking[id],
   })
 }

@@ -6,13 +6,13 @@ import ./orchard { VarietyId }
 
 const passes = 300
 
-// Returns what's beside a new tree in its row, where that isn't its own variety.
+// Returns what's beside a new tree in its row, where that's unlike it and may take its place.
 fn unlike_sides(layout: Draft, at: Size) -> List<VarietyId?> {
   if not layout.is_free(at) or layout.trees[at] is none { return [] }
   layout.sides(at)
     .filter_map(side => side)
     .map(side => layout.trees[side])
-    .filter(beside => beside != layout.trees[at])
+    .filter(beside => beside != layout.trees[at] and layout.allows(at, beside))
 }
 
 // Picks a spot within reach, and favours the closer ones, where a pollen tree can do the same job.
@@ -34,7 +34,7 @@ fn shift(edit layout: Draft, at: Size, edit rng: random.Rng) -> Size {
   layout.set(at, filler)
   if layout.score().beats(before) { return at }
 
-  if pick_nearby(layout, at, edit rng) is some(to) and layout.is_free(to) {
+  if pick_nearby(layout, at, edit rng) is some(to) and layout.allows(to, tree) {
     layout.set(to, tree)
 
     // A single tree makes one break at the end of a row and two elsewhere, which would trap it.
