@@ -423,13 +423,20 @@ const spring_dates = """
   Dolgo,late,2024-04-25,2024-05-05
   """
 
-// A farm's sheets. Only `varieties` has its headings, and their dates come from `spring_dates`.
-data Farm { rows: Text, varieties: Text, pollination: Text, existing: Text }
+// A farm's sheets. Only `varieties` has its headings, and `blooms` may list other varieties too.
+data Farm {
+  rows: Text,
+  varieties: Text,
+  pollination: Text,
+  existing: Text = "",
+  blooms: Text = spring_dates,
+  row_headings: Text = "row,x,y,spacing,spots",
+}
 
 fn Farm.with_files(self, scene: fn()) {
-  blooms = spring_dates.lines().filter(line => @varieties.contains("\n{line.cut(',').0},"))
+  blooms = @blooms.lines().filter(line => @varieties.contains("\n{line.cut(',').0},"))
   with_farm(() => {
-    write_file("farm/rows.csv", "row,x,y,spacing,spots\n{@rows}")
+    write_file("farm/rows.csv", "{@row_headings}\n{@rows}")
     write_file("farm/varieties.csv", @varieties)
     write_file("farm/bloom.csv", "variety,season,first,last\n{blooms.join("\n")}")
     write_file("farm/pollination.csv", "donor,pollinates\n{@pollination}")
@@ -922,6 +929,344 @@ test "whole rows are chosen to give the backup, so that no pollen tree is needed
         None to list.
 
         """,
+    }
+  })
+}
+
+const given_row_dates = """
+  Gala,early,2024-04-21,2024-05-01
+  Fuji,early,2024-04-23,2024-05-02
+  Honeycrisp,early,2024-04-23,2024-05-03
+  Crab,early,2024-04-16,2024-05-04
+  Gala,late,2024-05-07,2024-05-17
+  Fuji,late,2024-05-09,2024-05-18
+  Honeycrisp,late,2024-05-09,2024-05-19
+  Crab,late,2024-05-02,2024-05-20
+  """
+
+// A farm whose rows have the column `variety`. Unless it says otherwise, Gala and Fuji suit each
+// other.
+fn giving_rows(rows: Str, varieties: Str, pollination: Str = "Fuji,Gala\nGala,Fuji\n") -> Farm {
+  Farm {
+    rows,
+    varieties: "variety,wanted,pollen_only\n{varieties}",
+    pollination,
+    blooms: given_row_dates,
+    row_headings: "row,x,y,spacing,spots,variety",
+  }
+}
+
+test "a given row gets its variety, and the other row the rest" with scenarios {
+  farm = giving_rows("1,0,0,2,4,Fuji\n2,4,0,2,4,\n", "Gala,4,\nFuji,4,\n")
+  farm.with_files(() => {
+    expect run_command("farm --weakest 0") == CommandResult {
+      stdout: """
+        Reach: 15 m. Blooms overlap by at least 1 day in each season: early, late.
+        Spots: 8 new, 0 existing, 0 empty.
+        Whole rows: 2 of the 2 planted.
+        Covered: 8 of the 8 that need pollen.
+
+        PLANTING MAP
+        Row  1
+        1    F F F F
+        2    G G G G
+
+        G  Gala
+        F  Fuji
+
+        Capitals are new trees, and small letters are existing ones.
+        * single pollen tree   ! not covered   . empty spot
+
+        Row  Spots  Trees
+        1    1-4    plant 4 Fuji
+        2    1-4    plant 4 Gala
+
+        NURSERY ORDER
+        Variety  Order  Existing  Wanted
+        Gala         4         0       4
+        Fuji         4         0       4
+        Total        8         0       8
+
+        WEAKEST SPOTS
+        None to list.
+
+        """,
+    }
+  })
+}
+
+test "a row is given in any case, and counts toward the wanted trees with the existing ones"
+    with scenarios {
+  var farm = giving_rows("1,0,0,2,3,\n2,4,0,2,3,\n3,8,0,2,3,gala\n", "Gala,6,\nFuji,3,\n")
+  farm.existing = "1,1,Gala\n1,2,Gala\n1,3,Gala\n"
+  farm.row_headings = "row,x,y,spacing,spots,Variety"
+  farm.with_files(() => {
+    expect run_command("farm --weakest 0") == CommandResult {
+      stdout: """
+        Reach: 15 m. Blooms overlap by at least 1 day in each season: early, late.
+        Spots: 6 new, 3 existing, 0 empty.
+        Whole rows: 3 of the 3 planted.
+        Covered: 9 of the 9 that need pollen.
+
+        PLANTING MAP
+        Row  1
+        1    g g g
+        2    F F F
+        3    G G G
+
+        G  Gala
+        F  Fuji
+
+        Capitals are new trees, and small letters are existing ones.
+        * single pollen tree   ! not covered   . empty spot
+
+        Row  Spots  Trees
+        1    1-3    keep 3 Gala
+        2    1-3    plant 3 Fuji
+        3    1-3    plant 3 Gala
+
+        NURSERY ORDER
+        Variety  Order  Existing  Wanted
+        Gala         3         3       6
+        Fuji         3         0       3
+        Total        6         3       9
+
+        WEAKEST SPOTS
+        None to list.
+
+        """,
+    }
+  })
+}
+
+test "a given row's pollen tree stands in another row" with scenarios {
+  farm = giving_rows(
+    "1,0,0,2,5,Honeycrisp\n2,3,1,3,3,\n",
+    "Honeycrisp,8,\nCrab,0,yes\n",
+    "Crab,Honeycrisp\n",
+  )
+  farm.with_files(() => {
+    expect run_command("farm --reach 5 --weakest 0") == CommandResult {
+      stdout: """
+        Reach: 5 m. Blooms overlap by at least 1 day in each season: early, late.
+        Spots: 8 new, 0 existing, 0 empty.
+        Whole rows: 1 of the 2 planted.
+        Covered: 7 of the 7 that need pollen.
+
+        PLANTING MAP
+        Row  1       5
+        1    H H H H H
+        2    H C*H
+
+        H  Honeycrisp
+        C  Crab
+
+        Capitals are new trees, and small letters are existing ones.
+        * single pollen tree   ! not covered   . empty spot
+
+        Row  Spots  Trees
+        1    1-5    plant 5 Honeycrisp
+        2    1      plant 1 Honeycrisp
+             2      plant 1 Crab *
+             3      plant 1 Honeycrisp
+
+        NURSERY ORDER
+        Variety     Order  Existing  Wanted
+        Honeycrisp      7         0       8  1 short
+        Crab            1         0       0  1 extra, for pollen
+        Total           8         0       8
+
+        WEAKEST SPOTS
+        None to list.
+
+        """,
+    }
+  })
+}
+
+test "several rows are given to one variety, and the other variety goes short" with scenarios {
+  farm = giving_rows("1,0,0,2,4,Gala\n2,4,0,2,4,\n3,8,0,2,4,Gala\n", "Gala,8,\nFuji,8,\n")
+  farm.with_files(() => {
+    expect run_command("farm --weakest 0") == CommandResult {
+      stdout: """
+        Reach: 15 m. Blooms overlap by at least 1 day in each season: early, late.
+        Spots: 12 new, 0 existing, 0 empty.
+        Whole rows: 3 of the 3 planted.
+        Covered: 12 of the 12 that need pollen.
+
+        PLANTING MAP
+        Row  1
+        1    G G G G
+        2    F F F F
+        3    G G G G
+
+        G  Gala
+        F  Fuji
+
+        Capitals are new trees, and small letters are existing ones.
+        * single pollen tree   ! not covered   . empty spot
+
+        Row  Spots  Trees
+        1    1-4    plant 4 Gala
+        2    1-4    plant 4 Fuji
+        3    1-4    plant 4 Gala
+
+        NURSERY ORDER
+        Variety  Order  Existing  Wanted
+        Gala         8         0       8
+        Fuji         4         0       8  4 short
+        Total       12         0      16
+
+        WEAKEST SPOTS
+        None to list.
+
+        """,
+    }
+  })
+}
+
+test "a given row that no pollen reaches is planted, and reported" with scenarios {
+  farm = giving_rows("1,0,0,2,3,Fuji\n2,4,0,2,3,\n3,40,0,2,2,Gala\n", "Gala,5,\nFuji,3,\n")
+  farm.with_files(() => {
+    expect run_command("farm --weakest 0") == CommandResult {
+      exit_code: 1,
+      stdout: """
+        Reach: 15 m. Blooms overlap by at least 1 day in each season: early, late.
+        Spots: 8 new, 0 existing, 0 empty.
+        Whole rows: 3 of the 3 planted.
+        Covered: 6 of the 8 that need pollen.
+        WARNING: no pollen reaches 2 trees.
+
+        PLANTING MAP
+        Row  1
+        1    F F F
+        2    G G G
+        3    G!G!
+
+        G  Gala
+        F  Fuji
+
+        Capitals are new trees, and small letters are existing ones.
+        * single pollen tree   ! not covered   . empty spot
+
+        Row  Spots  Trees
+        1    1-3    plant 3 Fuji
+        2    1-3    plant 3 Gala
+        3    1-2    plant 2 Gala
+
+        NURSERY ORDER
+        Variety  Order  Existing  Wanted
+        Gala         5         0       5
+        Fuji         3         0       3
+        Total        8         0       8
+
+        WEAKEST SPOTS
+        Not covered:
+        Row  Spots  Variety  Why
+        3    1-2    Gala     no Fuji within reach
+
+        """,
+    }
+  })
+}
+
+test "a given row gets its backup from the other rows" with scenarios {
+  farm = giving_rows(
+    "1,0,0,2,4,Honeycrisp\n2,3,0,2,2,\n",
+    "Honeycrisp,4,\nCrab,0,yes\n",
+    "Crab,Honeycrisp\n",
+  )
+  farm.with_files(() => {
+    expect run_command("farm --reach 5 --weakest 1 --backup tree") == CommandResult {
+      exit_code: 1,
+      stdout: """
+        Reach: 5 m. Blooms overlap by at least 1 day in each season: early, late.
+        Spots: 6 new, 0 existing, 0 empty.
+        Whole rows: 2 of the 2 planted.
+        Covered: 4 of the 4 that need pollen.
+        Backed up: 3 of the 4 that need a backup.
+        WARNING: no backup for 1 tree.
+
+        PLANTING MAP
+        Row  1
+        1    H H H H?
+        2    C C
+
+        H  Honeycrisp
+        C  Crab
+
+        Capitals are new trees, and small letters are existing ones.
+        * single pollen tree   ! not covered   . empty spot   ? at risk
+
+        Row  Spots  Trees
+        1    1-4    plant 4 Honeycrisp
+        2    1-2    plant 2 Crab
+
+        NURSERY ORDER
+        Variety     Order  Existing  Wanted
+        Honeycrisp      4         0       4
+        Crab            2         0       0  2 extra, for pollen
+        Total           6         0       4
+
+        WEAKEST SPOTS
+        At risk:
+        Row  Spots  Variety     Depends on
+        1    4      Honeycrisp  Crab, row 2, spot 2
+
+        Covered, with the least to spare:
+        Row  Spot  Variety     Donors  Overlap  Nearest
+        1       4  Honeycrisp       1  11 days   5.00 m  Crab, row 2, spot 2
+
+        """,
+    }
+  })
+}
+
+test "a column of empty cells leaves every row to the program" with scenarios {
+  farm = giving_rows("1,0,0,2,3,\n2,4,0,2,4,\n", "Gala,4,\nFuji,3,\n")
+  farm.with_files(() => {
+    expect run_command("farm --weakest 0") == CommandResult {
+      stdout: """
+        Reach: 15 m. Blooms overlap by at least 1 day in each season: early, late.
+        Spots: 7 new, 0 existing, 0 empty.
+        Whole rows: 2 of the 2 planted.
+        Covered: 7 of the 7 that need pollen.
+
+        PLANTING MAP
+        Row  1
+        1    F F F
+        2    G G G G
+
+        G  Gala
+        F  Fuji
+
+        Capitals are new trees, and small letters are existing ones.
+        * single pollen tree   ! not covered   . empty spot
+
+        Row  Spots  Trees
+        1    1-3    plant 3 Fuji
+        2    1-4    plant 4 Gala
+
+        NURSERY ORDER
+        Variety  Order  Existing  Wanted
+        Gala         4         0       4
+        Fuji         3         0       3
+        Total        7         0       7
+
+        WEAKEST SPOTS
+        None to list.
+
+        """,
+    }
+  })
+}
+
+test "a row that's given to an unknown variety is refused" with scenarios {
+  farm = giving_rows("1,0,0,2,4,\n2,4,0,2,4,Braeburn\n", "Gala,4,\nFuji,4,\n")
+  farm.with_files(() => {
+    expect run_command("farm") == CommandResult {
+      exit_code: 2,
+      stderr: "orchard: rows.csv, line 3: \"Braeburn\" isn't in varieties.csv\n",
     }
   })
 }
