@@ -1270,3 +1270,22 @@ test "a row that's given to an unknown variety is refused" with scenarios {
     }
   })
 }
+
+test "a given row's spare spots stay empty, and aren't taken for a lack of pollen" with scenarios {
+  giving_rows("1,0,0,2,6,Fuji\n2,4,0,2,4,\n", "Gala,9,\nFuji,4,\n").with_files(() => {
+    ran = run_command("farm")
+    expect ran.exit_code == 0
+    expect ran.stdout.contains("1    F F F F . .\n2    G G G G\n")
+    expect ran.stdout.contains("9  5 short\n")
+    expect not ran.stdout.contains("WARNING") and not ran.stdout.contains("extra")
+  })
+}
+
+test "of the empty spots, the warning counts only those outside the given rows" with scenarios {
+  giving_rows("1,0,0,2,6,Fuji\n2,4,0,2,4,\n3,90,0,2,1,\n", "Gala,9,\nFuji,4,\n").with_files(() => {
+    ran = run_command("farm")
+    expect ran.exit_code == 1
+    expect ran.stdout.lines().filter(line => line.starts_with("WARNING"))
+      == ["WARNING: the plan leaves out 1 tree, for lack of pollen in the empty spots."]
+  })
+}

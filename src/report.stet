@@ -35,15 +35,39 @@ fn shortfalls(made: Plan) -> List<Int> {
 
 fn short_count(made: Plan) -> Int { shortfalls(made).sum(amount => max(amount, 0)) }
 
+// Returns how many empty spots could take a missing tree, as far as the given rows go.
+fn usable_count(made: Plan) -> Int {
+  missing = shortfalls(made)
+  var count = 0
+  for at, spot in made.site.spots {
+    if spot.given is some(id) and missing[id] <= 0 { continue }
+    if made.cells[at] is :empty { count += 1 }
+  }
+
+  count
+}
+
+// Returns how many wanted trees are missing, of those that the empty spots would hold.
+fn left_out_count(made: Plan) -> Int { min(short_count(made), usable_count(made)) }
+
+// A tree of this variety is missing, and the spot is empty and isn't given to another.
+spec fn is_left_out(made: Plan, id: Int, at: Int) -> Bool {
+  0 <= id < made.order.size
+    and 0 <= at < min(made.cells.size, made.site.spots.size)
+    and made.order[id] < lacking(made.site, id)
+    and made.cells[at] is :empty
+    and (made.site.spots[at].given is not some(owner) or owner == id)
+}
+
 // Says whether lack of pollen spoils the plan, because a tree has none or was left out for want of
 // it.
 pub fn lacks_pollen(made: Plan) -> Bool {
-  spec is_short = any id, ordered in made.order { ordered < lacking(made.site, id) }
   claim result
-    == (made.standings.any(standing => standing is :uncovered)
-      or (is_short and made.cells.any(cell => cell is :empty)))
+    == (made.standings.any(standing => standing is :uncovered) or any at in 0..made.cells.size {
+      any id in 0..made.order.size { is_left_out(made, id, at) }
+    })
 
-  made.uncovered_count() > 0 or (short_count(made) > 0 and empty_count(made) > 0)
+  made.uncovered_count() > 0 or left_out_count(made) > 0
 }
 
 // Says whether some tree is at risk.
@@ -85,7 +109,7 @@ fn summary(made: Plan) -> Text {
     text.add("WARNING: no pollen reaches {trees(made.uncovered_count())}.\n")
   }
 
-  left_out = min(short_count(made), empty_count(made))
+  left_out = left_out_count(made)
   if left_out > 0 {
     text.add(
       "WARNING: the plan leaves out {trees(left_out)}, for lack of pollen in the empty spots.\n"
