@@ -55,6 +55,9 @@ pub data Spot {
 
 // Says whether its row may be planted with this. Any row may have an empty spot.
 pub fn Spot.admits(self, tree: VarietyId?) -> Bool {
+  // The claim on `Plan.new` leans on this function, so it has its own.
+  claim result == not (@given is some(owner) and tree is some(planted) and planted != owner)
+
   @given is none or tree is none or tree == @given
 }
 

@@ -1,7 +1,7 @@
 // Turns a proposed layout into the map and the order. The rules hold whatever is proposed, so the
 // search needs no proof.
 import ./coverage { Cell, Standing }
-import ./orchard { Orchard, VarietyId }
+import ./orchard { Orchard, Spot, VarietyId }
 
 pub type Plan {
   pub readonly site: Orchard,
@@ -13,6 +13,11 @@ pub type Plan {
 
   // Existing trees stay where they are, and nothing else is passed off as one.
   claim every at, spot in @site.spots { keeps_existing(@cells[at], spot.existing) }
+
+  // No other variety is planted in a row that the grower gave.
+  claim every at, spot in @site.spots {
+    if spot.given is some(owner) and @cells[at] is :new(planted) { planted == owner }
+  }
 
   // The order has exactly the new trees on the map.
   claim @order.size == @site.varieties.size
@@ -29,15 +34,18 @@ spec fn keeps_existing(cell: Cell, existing: VarietyId?) -> Bool {
 
 spec fn is_new(cell: Cell, variety: Int) -> Bool { cell is :new(planted) and planted == variety }
 
-// `proposal` has a variety or none for each spot. It's ignored where a tree already stands.
+// `proposal` has a variety or none for each spot. It's ignored where a tree already stands, and
+// in a given row it only decides whether there's a tree.
 pub fn Plan.new(site: Orchard, proposal: [VarietyId?]) -> Plan {
   require proposal.size == site.spots.size
   claim identical(result.site, site)
   claim every at, spot in site.spots {
-    if spot.existing is none { result.cells[at].variety() == proposal[at] }
+    if spot.existing is none and spot.admits(proposal[at]) {
+      result.cells[at].variety() == proposal[at]
+    }
   }
 
-  cells = List.filled_by(proposal.size, at => cell_for(site.spots[at].existing, proposal[at]))
+  cells = List.filled_by(proposal.size, at => cell_for(site.spots[at], proposal[at]))
   Plan {
     site,
     cells,
@@ -48,9 +56,9 @@ pub fn Plan.new(site: Orchard, proposal: [VarietyId?]) -> Plan {
 
 pub fn Plan.uncovered_count(self) -> Int { @standings.count(standing => standing is :uncovered) }
 
-fn cell_for(existing: VarietyId?, proposed: VarietyId?) -> Cell {
-  if existing is some(variety) { return :existing(variety) }
-  if proposed is some(variety) { :new(variety) } else { :empty }
+fn cell_for(spot: Spot, proposed: VarietyId?) -> Cell {
+  if spot.existing is some(variety) { return :existing(variety) }
+  if proposed is some(variety) { :new(spot.given else variety) } else { :empty }
 }
 
 fn count_new(cells: [Cell], varieties: Size) -> List<Int> {
