@@ -15,6 +15,7 @@ pub data Score {
   barren: Int,         // Trees beyond the target, of `:hopeless` varieties.
   short: Int,          // Trees that are missing from the targets.
   last_resorts: Int,   // Trees beyond the target, of `:last_resort` varieties.
+  strays: Int = 0,     // Trees outside their variety's given rows, beyond what those leave lacking.
   extra: Int,          // Trees that nobody wanted.
   unplanted: Int,      // Wanted trees that are missing, including those that there's no room for.
   at_risk: Int = 0,
@@ -103,8 +104,16 @@ pub fn Draft.would_back_up(self, at: Size, donor: VarietyId) -> Bool {
   @trees[at] is some(receiver) and @suits[donor][receiver] and @risks?.would_end(at, donor) == true
 }
 
+// Each of these takes a tree from the given rows in the end, if they have one that nothing needs.
+pub fn Draft.strays_of(self, variety: VarietyId) -> Int {
+  target = @targets[variety]
+  if target.given_spots == 0 { return 0 }
+  max(@counts[variety] - @given_counts[variety] - (target.limit - target.in_given_rows()), 0)
+}
+
 pub fn Draft.score(self) -> Score {
   var uncovered = @gaps, barren = 0, short = 0, last_resorts = 0, extra = 0, unplanted = 0
+  var strays = 0
   for variety, count in @counts {
     target = @targets[variety]
     beyond = max(count - target.total(), 0)
@@ -112,6 +121,7 @@ pub fn Draft.score(self) -> Score {
     if @needs[variety] is :hopeless { barren += beyond }
     if @needs[variety] is :last_resort { last_resorts += beyond }
     short += max(target.total() - count, 0)
+    strays += @strays_of(variety)
     extra += max(count - target.limit, 0)
     unplanted += max(target.limit - count, 0)
   }
@@ -122,6 +132,7 @@ pub fn Draft.score(self) -> Score {
     barren,
     short,
     last_resorts,
+    strays,
     extra,
     unplanted,
     at_risk: @risks?.count else 0,

@@ -87,7 +87,8 @@ fn attempt(take layout: Draft, number: Int) -> Draft {
 
 // Pollen comes first, then meeting every target, and then doing so with few donors that have no
 // pollen themselves. After that, a mixed row weighs as much as one wanted tree giving way to a
-// pollen tree, so that several rows aren't broken up to save a tree.
+// pollen tree, so that several rows aren't broken up to save a tree. A spot that a given row
+// loses to a pollen tree elsewhere weighs twice as much again.
 fn faults(layout: Draft) -> (Int, Int, Bool, Int, Int) {
   score = layout.score()
   is_short = score.short > 0
@@ -97,7 +98,7 @@ fn faults(layout: Draft) -> (Int, Int, Bool, Int, Int) {
     score.barren,
     is_short,
     last_resorts,
-    score.short + score.extra + 2 * score.mixed_rows,
+    score.short + score.extra + 2 * score.mixed_rows + 4 * score.strays,
   )
 }
 

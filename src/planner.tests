@@ -274,3 +274,19 @@ test "the search puts nothing else in a given row, and fills it as far as is wan
     expect trees.count(tree => tree == id) >= site.varieties[id].wanted
   }
 }
+
+test "another donor is preferred to one that a given row would have to give up" {
+  crab = variety("Crab", 0, [1], is_pollen_only: true)
+  var site = block([], 2, [variety("A", 3, [1], is_pollen_only: true), variety("B", 8, []), crab])
+  site.add_row("1", 0, 0, 200, 3, given: 0)
+  site.add_row("2", 9000, 0, 200, each(8, 12))
+  made = lay_out(site)
+  expect picture(site, trees_of(made)).starts_with("AAA ")
+  expect made.order[0] == 3 and made.uncovered_count() == 0
+}
+
+test "pollen trees stand in the row that's given to them, and only as many as are needed" {
+  crab = variety("Crab", 0, [0], is_pollen_only: true)
+  site = block([5, 5, 5], 6, [variety("A", 5, []), crab])
+  expect planned(samples.give(site, ".AB")) == "..... AAAAA ..B.."
+}
