@@ -115,6 +115,7 @@ fn search(site: Orchard, attempts: Int) -> Draft {
     if (faults(layout), layout.score()) < (faults(best), best.score()) { best = layout }
   }
 
+  given.give_way(edit best)
   best
 }
 
@@ -135,29 +136,37 @@ fn is_better_insured(layout: Draft, rival: Draft) -> Bool {
     < (grave_faults(rival), is_safer(layout.score(), rival.score()), faults(rival), rival.score())
 }
 
+fn planted_as(take layout: Draft, made: Plan) -> Draft {
+  for at, cell in made.cells {
+    if cell is :new(variety) { layout.set(at, variety) }
+  }
+
+  layout
+}
+
 // The first attempt adds backups to `plain`, the plan with none, so that one is sure to cover as
 // well. The others start again, and choose their rows with backups in mind.
 fn search_with_backups(site: Orchard, plain: Plan, attempts: Int) -> Draft {
   blank = Draft(site, plain.uncovered_count())
-  var best = copy blank, rng = random.new(0)
-  for at, cell in plain.cells {
-    if cell is :new(variety) { best.set(at, variety) }
-  }
+  var best = planted_as(blank, plain), rng = random.new(0)
 
   // Starting again would only shuffle a plan that has every backup that it can have.
   is_worth_retrying = backups.has_avoidable_risk(best)
   insure(edit best, edit rng)
-  if not is_worth_retrying { return best }
 
   var work = 0
   for number in 0..attempts {
+    if not is_worth_retrying { break }
     if work > max_retry_work or (best.score().at_risk == 0 and faults(best) == faultless) { break }
     layout = attempt(blank, number)
     work += layout.work
     if is_better_insured(layout, best) { best = layout }
   }
 
-  best
+  // This may put a tree back in a given row where it gets no pollen, and backups mustn't cost
+  // cover.
+  given.give_way(edit best)
+  if best.score().overdrawn > 0 { planted_as(blank, plain) } else { best }
 }
 
 fn plain_plan(site: Orchard, attempts: Int) -> Plan {

@@ -102,7 +102,7 @@ fn expect_no_usable_spot(site: Orchard) {
   for id, wanted in site.varieties {
     if trees.count(tree => tree == id) >= wanted.wanted { continue }
     for at, tree in trees {
-      if tree is not none { continue }
+      if tree is not none or (site.spots[at].given else id) != id { continue }
       var fuller = copy trees
       fuller[at] = id
       expect samples.model_uncovered(site, fuller).has(at)
@@ -264,17 +264,6 @@ test "the other rows are placed to give a given row its pollen, and to have some
   expect planned(samples.give(site, "...A")) == "... ... BBB AAA"
 }
 
-test "the search puts nothing else in a given row, and fills it as far as is wanted" (seed: u32) {
-  site = samples.awkward_with_given_rows(seed)
-  trees = attempt(Draft(site), seed % 4).trees
-  for at, spot in site.spots {
-    id = spot.given else continue
-    if spot.existing is not none or trees[at] == id { continue }
-    expect trees[at] is none
-    expect trees.count(tree => tree == id) >= site.varieties[id].wanted
-  }
-}
-
 test "another donor is preferred to one that a given row would have to give up" {
   crab = variety("Crab", 0, [1], is_pollen_only: true)
   var site = block([], 2, [variety("A", 3, [1], is_pollen_only: true), variety("B", 8, []), crab])
@@ -289,4 +278,49 @@ test "pollen trees stand in the row that's given to them, and only as many as ar
   crab = variety("Crab", 0, [0], is_pollen_only: true)
   site = block([5, 5, 5], 6, [variety("A", 5, []), crab])
   expect planned(samples.give(site, ".AB")) == "..... AAAAA ..B.."
+}
+
+// Says whether, by the model, some tree would be uncovered or at risk for the loss of this one.
+fn is_missed(site: Orchard, trees: [Size?], at: Size) -> Bool {
+  uncovered = samples.model_uncovered(site, trees)
+  at_risk = samples.model_at_risk(site, trees)
+  var without = copy trees
+  without[at] = none
+  samples.model_uncovered(site, without).any(spot => not uncovered.has(spot))
+    or samples.model_at_risk(site, without).any(spot => not at_risk.has(spot))
+}
+
+// This leaves out `Plan` and `waste.trim`, which would hide a search that broke the rules.
+fn searched(site: Orchard) -> List<Size?> {
+  if not site.needs_backup() { return search(site, 2).trees }
+  search_with_backups(site, plain_plan(site.without_backups(), 2), 2).trees
+}
+
+test "a given row has only its variety, and is full unless that would waste a tree" (seed: u32) {
+  site = samples.awkward_with_given_rows(seed)
+  trees = searched(site)
+  for id, kind in site.varieties {
+    count = trees.count(tree => tree == id)
+    var has_empty_spot = false
+    for at, spot in site.spots {
+      if spot.given != id or spot.existing is not none or trees[at] == id { continue }
+      expect trees[at] is none and count >= kind.wanted
+      has_empty_spot = true
+    }
+
+    for at, spot in site.spots {
+      if spot.existing is not none or trees[at] != id { continue }
+      if count > kind.wanted or (has_empty_spot and spot.given is none) {
+        expect is_missed(site, trees, at)
+      }
+    }
+  }
+}
+
+test "with given rows too, no spot is left empty where a missing tree would have pollen" (
+  seed: u32,
+) {
+  var site = samples.awkward_with_given_rows(seed)
+  site.reach = each(site.reach, 200)
+  expect_no_usable_spot(site)
 }
