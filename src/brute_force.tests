@@ -229,3 +229,50 @@ test "in 100 cramped orchards, the search leaves no more trees needlessly at ris
   // This is the search's own figure, with no slack. When it improves, lower it to match.
   expect total <= 17
 }
+
+// One row is given away. Returns none unless it has more free spots than its variety lacks, which
+// leaves the search a choice of spots.
+fn cramped_with_a_spare_given_spot(seed: Int) -> Orchard? {
+  var rng = random.new(seed + 1), site = cramped(seed)
+  row = rng.below(site.rows.size)
+  id = rng.below(site.varieties.size)
+  for edit spot in site.spots {
+    if spot.row == row { spot.given = id }
+  }
+
+  held = site.spots.count(spot => (spot.existing else spot.given) == id)
+  if held > site.varieties[id].wanted { site } else { none }
+}
+
+// Returns how many fewer trees could be uncovered with the same order, just by choosing other spots
+// of the given row.
+fn Judge.avoidable_in_given_row(self, found: [Size?]) -> Int {
+  choices = List
+    .filled_by(found.size, at => Size(at))
+    .filter(at => @site.spots[at].given is not none and @site.spots[at].existing is none)
+  uncovered = @faults(found).uncovered
+  var least = uncovered, trees = copy found
+  for picks in 0..1 << choices.size {
+    for place, at in choices {
+      trees[at] = if (picks >> place) % 2 == 1 { @site.spots[at].given } else { none }
+    }
+
+    if trees.count(tree => tree is none) == found.count(tree => tree is none) {
+      least = min(least, @faults(trees).uncovered)
+    }
+  }
+
+  uncovered - least
+}
+
+test "in a given row that has spots to spare, no other choice of them would cover more trees" {
+  set_time_limit(120s)
+  var total = 0
+  for seed in 0..400 {
+    site = cramped_with_a_spare_given_spot(seed) else continue
+    total += Judge(site)
+      .avoidable_in_given_row(planner.lay_out(site).cells.map(cell => cell.variety()))
+  }
+
+  expect total == 0
+}

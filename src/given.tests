@@ -45,3 +45,16 @@ test "a given row gives up a tree that has no pollen before one that has" {
   site.spots[2].existing = 1
   expect after_giving_way(site, "AA.A . AB") == ".ABA . AB"
 }
+
+test "spots that could never have pollen are filled last" {
+  site = block([2, 2, 2], 4, [variety("A", 3, []), variety("B", 0, [0])])
+  expect filled(give(site, "AA.")) == "A. AA .."
+}
+
+test "trees move along their given row to where the pollen is, and then to a backup" {
+  crab = variety("Crab", 0, [0], is_pollen_only: true)
+  site = samples.insured(give(block([5, 5], 5, [variety("A", 2, []), crab]), "A."), :tree)
+  var layout = samples.drawn(site, "AA... ...BB")
+  move_to_pollen(edit layout)
+  expect picture(site, layout.trees) == "...AA ...BB"
+}

@@ -20,6 +20,7 @@ const max_retry_work = 500_000_000
 const mixed_row_costs = [2, 10, 0, 50]
 
 fn provide_pollen(edit layout: Draft, edit rng: random.Rng) {
+  given.move_to_pollen(edit layout)
   singles.close_gaps(edit layout, edit rng)
   thinning.thin(edit layout, max_stage_work, edit rng)
   balance.settle(edit layout)
