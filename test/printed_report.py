@@ -22,7 +22,7 @@ seen = collections.Counter()
 class Farm:
     """A random orchard, with lengths in centimetres. A place is a row's name and a spot's number."""
 
-    def __init__(self, rng, reach=None, varieties=None, blocks=1, backups=False):
+    def __init__(self, rng, reach=None, varieties=None, blocks=1, backups=False, gives_rows=False):
         count = varieties or rng.randint(1, 5)
         self.names = (NAMES + [f"Seedling {number}" for number in range(count)])[:count]
         self.reach = reach or rng.randint(3, 15) * 100
@@ -59,6 +59,17 @@ class Farm:
         if backups:
             self.backup_option = rng.choice([None, "none", "tree", "tree", "variety", "variety"])
             self.backup_cells = {name: rng.choice(["", "", "", "None", "tree", "VARIETY"]) for name in self.names}
+        self.given = {}
+        if gives_rows:
+            share = rng.choice([0.3, 0.3, 0.6, 1])
+            self.given = {row: rng.choice(self.names) for row, *_ in self.rows if rng.random() < share}
+            for name in self.names:
+                held = sum(self.existing.get(place, self.given.get(place[0])) == name for place in self.points)
+                if held and rng.random() < 0.6:
+                    self.wanted[name] = held + rng.choice([0, 0, 10])
+
+    def admits(self, place, name):
+        return self.given.get(place[0], name) == name
 
     def backup(self, name):
         if name in self.pollen_only:
@@ -83,6 +94,9 @@ class Farm:
         if self.backup_cells:
             column = ["backup", *self.backup_cells.values()]
             sheets["varieties"] = [f"{line},{cell}" for line, cell in zip(sheets["varieties"], column)]
+        if self.given:
+            column = ["variety", *(self.given.get(row, "").upper() for row, *_ in self.rows)]
+            sheets["rows"] = [f"{line},{cell}" for line, cell in zip(sheets["rows"], column)]
         os.makedirs("farm", exist_ok=True)
         for sheet, lines in sheets.items():
             with open(f"farm/{sheet}.csv", "w", encoding="utf-8") as file:
@@ -149,7 +163,9 @@ class Layout:
         counts, kept = collections.Counter(trees.values()), collections.Counter(farm.existing.values())
         self.short = {name: max(farm.wanted[name] - counts[name], 0) for name in farm.names}
         self.extra = {name: max(counts[name] - max(farm.wanted[name], kept[name]), 0) for name in farm.names}
-        self.is_short_with_room = any(self.short.values()) and self.empty > 0
+        missing = [name for name in farm.names if self.short[name]]
+        self.room = sum(any(farm.admits(place, name) for name in missing) for place in farm.points.keys() - trees.keys())
+        self.is_short_with_room = self.room > 0
 
     def pollen_trees(self):
         giving = {donor for donors in self.donors.values() for donor in donors}
@@ -222,9 +238,9 @@ def check_summary(farm, layout, text):
         expected.append(f"WARNING: no pollen reaches {plural(len(layout.uncovered), 'tree')}.")
     if layout.is_short_with_room:
         missing = sum(layout.short.values())
-        seen["more missing than would fit"] += missing > layout.empty
-        seen["fewer missing than would fit"] += missing < layout.empty
-        left_out = plural(min(missing, layout.empty), "tree")
+        seen["more missing than would fit"] += missing > layout.room
+        seen["fewer missing than would fit"] += missing < layout.room
+        left_out = plural(min(missing, layout.room), "tree")
         expected.append(f"WARNING: the plan leaves out {left_out}, for lack of pollen in the empty spots.")
     if layout.at_risk:
         expected.append(f"WARNING: no backup for {plural(len(layout.at_risk), 'tree')}.")
@@ -276,8 +292,8 @@ def check_order(farm, layout, text):
     assert cells(text)[1:] == expected
 
 
-def check_nothing_is_wasted(farm, layout):
-    """If a variety has extra trees, each new one of it is all that keeps some tree covered or backed up."""
+def needed_trees(farm, layout):
+    """Returns the trees that are all that keeps some tree covered, and those that keep one backed up."""
     relied_on = {layout.donors[place][0] for place in layout.covered if len(layout.donors[place]) == 1}
     backups = {
         lost
@@ -285,15 +301,38 @@ def check_nothing_is_wasted(farm, layout):
         for lost in layout.donors[place]
         if not farm.survives_any_loss(layout.trees, place, [d for d in layout.donors[place] if d != lost])
     }
+    return relied_on, backups
+
+
+def check_nothing_is_wasted(farm, layout):
+    """If a variety has extra trees, each new one of it is all that keeps some tree covered or backed up."""
+    relied_on, backups = needed_trees(farm, layout)
     extra = {place for place, name in layout.new.items() if layout.extra[name]}
     assert extra <= relied_on | backups
     seen["extra tree that's only a backup"] += len(extra - relied_on)
+
+
+def check_given_rows(farm, layout):
+    """A given row is planted only with its variety, and is full unless that would waste a tree."""
+    relied_on, backups = needed_trees(farm, layout)
+    for place in farm.points.keys() - farm.existing.keys():
+        name = farm.given.get(place[0])
+        if name and place in layout.new:
+            assert layout.new[place] == name
+            seen["uncovered tree in a given row"] += place in layout.uncovered
+        elif name:
+            elsewhere = {other for other, kind in layout.new.items() if kind == name and other[0] not in farm.given}
+            assert not layout.short[name] and elsewhere <= relied_on | backups
+            seen["given row that gave way"] += bool(elsewhere)
+            seen["spare given spot while trees are short"] += any(layout.short.values()) and not layout.room
 
 
 def check_empty_spots(farm, layout):
     """The warning says that the missing trees would get no pollen in the empty spots."""
     for name in (name for name in farm.names if layout.short[name]):
         for place in farm.points.keys() - layout.trees.keys():
+            if not farm.admits(place, name):
+                continue
             assert name not in farm.pollen_only and not farm.donors({**layout.trees, place: name}, place)
 
 
@@ -389,6 +428,7 @@ def check(farm):
     check_order(farm, layout, order)
     check_weakest(farm, layout, weakest)
     check_nothing_is_wasted(farm, layout)
+    check_given_rows(farm, layout)
     check_empty_spots(farm, layout)
     assert ran.returncode == (1 if layout.uncovered or layout.is_short_with_room or layout.at_risk else 0)
     return layout
@@ -421,6 +461,15 @@ for seed in range(24):
     farm.backup_option, farm.backup_cells = None, {}
     assert len(uncovered) <= len(check(farm).uncovered)
 
+# Some rows are given, or all of them. Every third orchard has backups, which must cost no cover.
+for seed in range(60):
+    print("given rows, seed", seed, flush=True)
+    farm = Farm(random.Random(seed), backups=seed % 3 == 0, gives_rows=True)
+    uncovered = check(farm).uncovered
+    if farm.needs_backup():
+        farm.backup_option, farm.backup_cells = None, {}
+        assert len(uncovered) <= len(check(farm).uncovered)
+
 print(seen)
 for thing in [
     "symbols of 2",
@@ -445,5 +494,8 @@ for thing in [
     "depends on a tree",
     "depends on a variety",
     "depends on the only variety",
+    "uncovered tree in a given row",
+    "given row that gave way",
+    "spare given spot while trees are short",
 ]:
     assert seen[thing] > 0, f"no report had this: {thing}"
