@@ -32,7 +32,7 @@ fn provide_pollen(edit layout: Draft, edit rng: random.Rng) {
 // they are planted again and provided for in their turn.
 fn mend(edit layout: Draft, edit rng: random.Rng) {
   provide_pollen(edit layout, edit rng)
-  while layout.score().short > 0 and layout.trees.has(none) {
+  while layout.score().short > 0 and empty_count(layout) > 0 {
     before = layout.score()
     mark = layout.mark()
     balance.plant_missing(edit layout)
