@@ -35,11 +35,23 @@ fn shortfalls(made: Plan) -> List<Int> {
 
 fn short_count(made: Plan) -> Int { shortfalls(made).sum(amount => max(amount, 0)) }
 
-// Returns how many empty spots could take a missing tree, as far as the given rows go.
+// The spot is empty, and isn't given to a variety that has all of its trees.
+spec fn is_usable(made: Plan, at: Int) -> Bool {
+  0 <= at < min(made.cells.size, made.site.spots.size)
+    and made.cells[at] is :empty
+    and (made.site.spots[at].given is not some(id)
+      or (id < made.order.size and made.order[id] < lacking(made.site, id)))
+}
+
 fn usable_count(made: Plan) -> Int {
+  claim result >= 0
+  claim (result > 0) == any at in 0..made.cells.size { is_usable(made, at) }
+
   missing = shortfalls(made)
   var count = 0
   for at, spot in made.site.spots {
+    invariant count >= 0 and (count > 0) == any earlier in 0..at { is_usable(made, earlier) }
+
     if spot.given is some(id) and missing[id] <= 0 { continue }
     if made.cells[at] is :empty { count += 1 }
   }
