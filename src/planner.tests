@@ -55,12 +55,17 @@ fn cramped_ring(seed: Int) -> Orchard {
 test "a new tree that something suits goes without pollen only if another depends on it" (
   seed: u32,
 ) {
-  site = if each(true, false) { samples.awkward(seed) } else { cramped_ring(seed) }
+  site = each(
+    samples.awkward(seed),
+    cramped_ring(seed),
+    samples.awkward_with_given_rows(seed).without_backups(),
+  )
   made = lay_out(site, attempts: 2)
   trees = trees_of(made)
   uncovered = samples.model_uncovered(site, trees)
   for at in uncovered {
     :new(id) = made.cells[at] else continue
+    if site.spots[at].given is not none { continue }
     if every donor in 0..site.varieties.size { not site.suits(donor, id) } { continue }
 
     var without = copy trees
