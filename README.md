@@ -6,7 +6,7 @@ remain, and prints a planting map, a nursery order and the weakest spots.
 
 A tree is **covered** if one other tree is listed as pollinating it, stands within reach, and
 flowers with it in every season that you supply. You can also ask for a [backup](#backups), so that
-one loss leaves no tree without pollen.
+one loss leaves no tree without pollen, and [give a row](#giving-a-row) to a variety yourself.
 
 ## Running it
 
@@ -66,12 +66,23 @@ with no backup takes about 30 with one.
 If some variety needs a backup, the report counts the trees that are backed up, and warns of any at
 risk. The grid marks those with `?`, and the weakest spots list each with what it depends on.
 
+## Giving a row
+Name a variety in the `variety` column of rows.csv, and that row is **given** to it. The program fills
+the row's free spots with that variety, even where no pollen can reach them, and plants nothing else
+there, not even a pollen tree. Those trees count toward the wanted number, and the other rows are
+planned around them. Several rows may be given to one variety, and every row may be given.
+
+You're still never sold a tree beyond the wanted count that no tree needs. So spots of a given row
+stay empty if `wanted` is too small to fill it, or to fill it and also supply the pollen trees of that
+variety that other rows need. To have the row full, raise `wanted`. A row that's given to a crab apple
+with 0 wanted gets only the crabs that are needed.
+
 ## The input
 The folder holds CSV files in UTF-8, as a spreadsheet saves them. Copy `example` to start.
 
 | File | Columns | Meaning |
 |-|-|-|
-| rows.csv | `row,x,y,spacing,spots` | Rows are parallel. A row's spot 1 is at (`x`, `y`), and each next spot is `spacing` further along y. Lengths are metres, with up to two decimals |
+| rows.csv | `row,x,y,spacing,spots,variety` | Rows are parallel. A row's spot 1 is at (`x`, `y`), and each next spot is `spacing` further along y. Lengths are metres, with up to two decimals. `variety` is optional: a name from varieties.csv, in capitals or not, or empty to leave the row to the program |
 | varieties.csv | `variety,wanted,pollen_only,backup` | `wanted` includes existing trees. A variety with 0 is only ordered for its pollen. `pollen_only` is optional: `yes` means that it needs no donor itself, as with a crab apple. `backup` is optional too: `none`, `tree` or `variety`, in capitals or not, or empty to follow `--backup` |
 | bloom.csv | `variety,season,first,last` | The first and last days in flower, as in `2024-04-18`. Name any seasons, such as `early` and `late`, and give every variety dates in each |
 | pollination.csv | `donor,pollinates` | `Cox,Bramley; Discovery` says that Cox's pollen works on those two, which share one cell. It says nothing about their pollen |
@@ -111,10 +122,12 @@ These are proved of every plan, whatever layout the search proposes:
 - The order for each variety equals the number of its new trees on the map. What it's short or extra
   is measured from the wanted count, less the existing trees.
 - Every existing tree is on the map at its own spot, with its own variety, and isn't ordered.
+- Every new tree in a given row is of the variety that it was given to.
 - If the map has more of a variety than was wanted, each new tree of it is the only donor of some
   tree that needs pollen, or some tree would go from backed up to at risk without it.
 - A plan is judged to lack pollen exactly when a tree is uncovered, or when a wanted tree is missing
-  and a spot is empty. It's judged to lack a backup exactly when a tree is at risk.
+  and a spot is empty that isn't given to another variety. It's judged to lack a backup exactly when
+  a tree is at risk.
 
 That asking for a backup leaves no more trees uncovered is checked on every run. The program first
 makes the plan with none, and holds the search to that plan's number. It's proved that no plan
@@ -132,8 +145,13 @@ These are only tested:
 - That a folder with anything whose name begins with "existing" gets no plan unless its existing.csv
   was read.
 - That extra trees aren't ordered just to pollinate one another, that a spot is left empty only if
-  no missing tree would get pollen there, and that the same input gives the same plan.
-- That a new tree that some variety suits goes without pollen only if another tree depends on it.
+  no missing tree that may stand there would get pollen, and that the same input gives the same plan.
+- That a new tree that some variety suits goes without pollen only if another tree depends on it, or
+  its row was given.
+- That given rows are filled. A spot in one stays empty only if its variety has its wanted count, and
+  each new tree of it in the other rows is needed for cover or backup.
+- That a column of empty `variety` cells gives the same orchard as no such column. That such orchards
+  get the answers that they got before rows could be given rests on the earlier tests' whole reports.
 - That every wanted tree is planted in a block with twice the room that's needed, whatever the table
   says, and that all of them are covered there if the table allows it.
 - That with backups too, every wanted tree is planted in such a block, and no spot is left empty
