@@ -152,8 +152,8 @@ These are only tested:
   each new tree of it in the other rows is needed for cover or backup.
 - That a column of empty `variety` cells gives the same orchard as no such column. That such orchards
   get the answers that they got before rows could be given rests on the earlier tests' whole reports.
-- That every wanted tree is planted in a block with twice the room that's needed, whatever the table
-  says, and that all of them are covered there if the table allows it.
+- That every wanted tree is planted in a block with twice the room that's needed and no given rows,
+  whatever the table says, and that all of them are covered there if the table allows it.
 - That with backups too, every wanted tree is planted in such a block, and no spot is left empty
   where a missing tree would get pollen.
 - That a block of 20 rows of 100 with two suitable crabs has no tree at risk, and at most 40 crabs.
