@@ -107,8 +107,8 @@ backups, a few thousand take about five seconds, and a million a minute or two.
 
 ## What's proved, and what's tested
 These are proved of every plan, whatever layout the search proposes:
-- No bloom lasts more than 30 days. The check of one bloom's dates refuses them just when they're
-  backward or cover more than that, and never alters them.
+- No bloom lasts more than 30 days. The check of a bloom's dates refuses only those that are backward
+  or longer than that, and never alters them.
 - A tree that's called covered has a donor: a different tree, listed as pollinating it in that
   direction, within reach, and in flower with it for long enough in every season.
 - A tree is recorded as uncovered exactly when it has no such donor and isn't `pollen_only`.
@@ -122,16 +122,17 @@ These are proved of every plan, whatever layout the search proposes:
 - The order for each variety equals the number of its new trees on the map. What it's short or extra
   is measured from the wanted count, less the existing trees.
 - Every existing tree is on the map at its own spot, with its own variety, and isn't ordered.
-- Every new tree in a given row is of the variety that it was given to.
+- No other variety is planted in a given row. That doesn't say that the row is filled.
 - If the map has more of a variety than was wanted, each new tree of it is the only donor of some
   tree that needs pollen, or some tree would go from backed up to at risk without it.
-- A plan is judged to lack pollen exactly when a tree is uncovered, or when a wanted tree is missing
-  and a spot is empty that isn't given to another variety. It's judged to lack a backup exactly when
-  a tree is at risk.
+- The checks behind exit code 1 find fault with a plan in just three cases: a tree is uncovered, a
+  tree is at risk, or a wanted tree is missing while a spot where it may stand is empty.
 
-That asking for a backup leaves no more trees uncovered is checked on every run. The program first
-makes the plan with none, and holds the search to that plan's number. It's proved that no plan
-exceeds it, but only because the program would stop if one did. That it doesn't stop is tested.
+Asking for a backup never raises the number of uncovered trees. That's checked on every run with a
+backup, against the plan with none, and the program would stop if the number were higher. That it
+doesn't stop is only tested. Only the number is compared, so the uncovered trees may be different
+ones, and an existing tree may lose its pollen. Rarely, with given rows, the program keeps the number
+down by adding no backups at all. The trees at risk are still reported.
 
 Apart from that check of a bloom's dates, the proofs start at the orchard that was read from the
 files, and they stop at the plan in memory. They don't say that the plan is a good one, and one with
@@ -148,8 +149,9 @@ These are only tested:
   no missing tree that may stand there would get pollen, and that the same input gives the same plan.
 - That a new tree that some variety suits goes without pollen only if another tree depends on it, or
   its row was given.
-- That given rows are filled. A spot in one stays empty only if its variety has its wanted count, and
-  each new tree of it in the other rows is needed for cover or backup.
+- That a spot in a given row stays empty only if its variety has its wanted count, and each new tree
+  of it in the other rows is needed for cover or backup. That can leave the whole row empty, with no
+  warning, so look at your given rows on the map.
 - That a column of empty `variety` cells gives the same orchard as no such column. That such orchards
   get the answers that they got before rows could be given rests on the earlier tests' whole reports.
 - That every wanted tree is planted in a block with twice the room that's needed and no given rows,
