@@ -84,3 +84,83 @@ These are gaps that README.md or NOTES.md name or allow. I saw each of them.
 - **Backups are slow with many varieties that have few donors.** README.md says about five seconds for
   a few thousand spots. 4,000 spots with 100 varieties, each with two to five donors or so, took 37 to
   71 s under `--backup variety`, and 2 to 5 s without.
+
+## 2027-01-09, a second look at the same code
+The review above checked that reports are true. This one looked at which wanted trees a plan gives
+up, at farms of 3,000 to 100,000 spots, and at odd cells and options. That review's bugs are still open.
+
+These showed nothing wrong:
+- In about 24,000 orchards built from a known layout of whole rows, every plan covered every tree.
+  The most waste was 59 extra trees in 14,000 spots.
+- In 4,400 random orchards, no tree lacked a donor that could have had pollen in an empty spot near it.
+  Over 1,000 with no given row got the same report from the program as it was before given rows.
+- In 2,000 more, planting a plan that met its counts and planning again bought nothing, and a move to
+  map coordinates changed nothing. A plan that already had its backups was kept.
+- Of about 80 odd files, cells and options, those that could mislead are listed for the owner.
+
+In the inputs below, bloom.csv gives every variety `early,2024-04-20,2024-04-30`. Rows start at y = 0
+and have a spacing of 3, none is given, and there are no existing trees.
+
+### Bug 1: a whole variety is left out because it would be at risk, and the exit code is 0
+Take 20 rows of 50, at x = 0, 5, ... 95, and run with `--backup variety`.
+
+    varieties.csv                pollination.csv
+    variety,wanted,pollen_only   donor,pollinates
+    Gala,950,                    Crab,Gala; Cox
+    Cox,50,                      Malus,Gala
+    Crab,0,yes
+    Malus,0,yes
+
+**Right answer:** Cox are planted, all or most of the 50, and reported as at risk, with exit code 1.
+README.md and NOTES.md both say "A wanted tree is never left out just because it would be at risk."
+Pollen trees may displace wanted ones, but here the risk alone decides which. With no `--backup`, all 50
+Cox are planted. They are with it too, beside 64 crabs, if Malus also pollinates Cox. With `none` as
+Cox's own backup, 41 are.
+
+**What it did:** it ordered no Cox, gave no warning, and exited with 0. Only the order's note shows it.
+
+    Backed up: 938 of the 938 that need a backup.
+
+    Gala       938         0     950  12 short
+    Cox          0         0      50  50 short
+    Crab        31         0       0  31 extra, for pollen
+    Malus       31         0       0  31 extra, for pollen
+
+It isn't rare, in a full orchard with a variety that only one other suits. With 900 Gala and 100 Cox
+wanted, all 62 crabs displace Cox. With 10 rows of 30, 290 Gala and 10 Cox, no Cox is planted.
+
+### Bug 2: three minutes for backups on 50,000 spots with four varieties
+Take 250 rows of 200, at x = 0, 4, ... 996, and run with `--backup variety`.
+
+    varieties.csv                pollination.csv
+    variety,wanted,pollen_only   donor,pollinates
+    Gala,2500,                   Gala,Bramley
+    Cox,1000,                    Cox,Gala; Bramley
+    Bramley,46500,               Crab,Gala; Cox
+    Crab,0,yes
+
+**Right answer:** a plan in well under a minute. README.md says that with backups a million spots take
+"a minute or two", and this is a twentieth of that. With no backup it takes 5 s.
+
+**What it did:** it took 186 s on an idle machine. With other runs beside them, the same mix took 70 s
+on 24,000 spots and 316 s on 100,000, where `--backup tree` took 46 s. The review above saw slow backups
+only with 100 varieties.
+
+### For the owner to decide
+- **A small variety can be dropped altogether, with no warning and exit code 0,** even with no backups.
+  Take 4 rows of 20, 5 m apart, and want 78 Gala and 2 Cox, with a crab that pollinates both. The 3 crabs
+  displace both Cox and one Gala. It happened to a variety with 3 to 5 wanted in 12 of about 650 random,
+  nearly full or overfull orchards that I drew to have small varieties.
+- **A variety can lose its whole share though no pollen tree displaces it.** NOTES.md says that too
+  little room is shared in proportion. Take 7 rows of 30, 5 m apart, and want 5 Gala, 207 Cox, 10 Fuji
+  and 30 Bramley. Cox and Bramley pollinate each other and Fuji, and a crab pollinates all but Fuji.
+  Gala's share is 4, but it gets none and no crab is ordered, while Bramley gets 30 for a share of 25.
+- **Backups can cost most of the whole rows.** In bug 2's orchard, 163 of 250 rows are whole with no
+  backup, and 47 with it.
+- **Ditto marks typed into a notes column hide lines, and existing trees are then ordered again.** Give
+  the example's existing.csv a column `notes`, with a lone `"` on both lines. CSV makes that one cell, so
+  row 2's 10 Bramleys are lost and bought again, with exit code 0. In rows.csv, a row vanishes. It takes
+  a text editor, since a spreadsheet would escape the marks.
+- **A heading `Back-up` or `Back up` in varieties.csv asks for no backup, in silence.** It's ignored as
+  unknown, like the misspelt `variety` above. The example with `variety` under it exits with 0, but under
+  `backup` it has 18 trees at risk.
