@@ -329,3 +329,33 @@ test "with given rows too, no spot is left empty where a missing tree would have
   site.reach = each(site.reach, 200)
   expect_no_usable_spot(site)
 }
+
+// A full block of two wanted varieties that both need a backup. The first can have one. The second
+// can't, as only one variety suits it, or as a second donor would get no pollen itself.
+fn full_with_one_variety_at_risk(seed: Int) -> Orchard {
+  var rng = random.new(seed)
+  sizes = List.filled(rng.between(3, 5), rng.between(10, 16))
+  exposed = rng.between(sizes.sum() / 8, sizes.sum() / 2)
+  varieties: List<Variety> = [
+    variety("A", sizes.sum() - exposed, []),
+    variety("B", exposed, []),
+    variety("Crab", 0, [0, 1], is_pollen_only: true),
+    variety("Malus", 0, [0], is_pollen_only: true),
+    variety("Barren", 0, if rng.chance(0.5) { [1] } else { [] }),
+  ]
+  samples.insured(block(sizes, rng.between(8, 12), varieties), :variety)
+}
+
+// In any one block, chance decides whose trees give way, so this adds up several.
+test "a variety that's at risk gives way no more than it does when it asks for no backup" {
+  set_time_limit(120s)
+  var lost_at_risk = 0, lost_otherwise = 0
+  for seed in 0..20 {
+    var site = full_with_one_variety_at_risk(seed)
+    lost_at_risk += site.varieties[1].wanted - lay_out(site, attempts: 2).order[1]
+    site.varieties[1].backup = :unneeded
+    lost_otherwise += site.varieties[1].wanted - lay_out(site, attempts: 2).order[1]
+  }
+
+  expect lost_at_risk <= lost_otherwise + lost_otherwise / 5
+}
