@@ -55,7 +55,8 @@ of a given row empty in two cases, and in both, raising `wanted` fills them:
   rather than planted without pollen, unless another tree depends on it.
 - Cover comes first, then having few trees at risk, and then the other aims. Backups come from whole
   rows where they can, and else from single pollen trees, which may displace wanted ones.
-- A wanted tree is never left out just because it would be at risk.
+- A wanted tree is never left out just because it would be at risk, and being at risk doesn't decide
+  which variety's trees give way to pollen trees.
 - No extra tree is ordered as a backup if it would go uncovered itself, or if as many trees would be
   at risk with it as without, counting itself.
 - If the plan with no backups already has them all, it's kept as it is.

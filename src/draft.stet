@@ -18,7 +18,7 @@ pub data Score {
   strays: Int = 0,     // Trees outside their variety's given rows, beyond what those leave lacking.
   extra: Int,          // Trees that nobody wanted.
   unplanted: Int,      // Wanted trees that are missing, including those that there's no room for.
-  at_risk: Int = 0,
+  at_risk: Int = 0,    // See `Draft.risk_count`.
   mixed_rows: Int,
   breaks: Int,  // Places along a row where one spot differs from the next.
 }
@@ -48,6 +48,7 @@ pub type Draft {
   pub readonly counts: List<Int>,        // For each variety.
   pub readonly work: Int = 0,            // Roughly how many steps were taken. It bounds the search.
   max_uncovered: Int,
+  is_beyond_backup: List<Bool>,           // For each variety.
   given_counts: List<Int>,                // For each variety, its new trees in given rows.
   donors: List<Int>,                      // For each spot, how many donors its tree has.
   risks: Risks?,                          // It's none if no variety needs a backup.
@@ -63,15 +64,17 @@ pub fn Draft.new(site: Orchard, max_uncovered: Int = orchard.max_spots) -> Draft
   kinds = site.varieties.size
   suits = List.filled_by(kinds, donor => List.filled_by(kinds, taker => site.suits(donor, taker)))
   aims = targets.of(site)
+  wants = needs.of(site, suits, aims)
   var draft = Draft {
     site: Frozen.of(site),
     near: Frozen.of(Nearby(site)),
     targets: aims,
-    needs: needs.of(site, suits, aims),
+    needs: wants,
     suits,
     trees: List.filled(site.spots.size, none),
     counts: List.filled(kinds, 0),
     max_uncovered,
+    is_beyond_backup: needs.beyond_backup(site, suits, wants),
     given_counts: List.filled(kinds, 0),
     donors: List.filled(site.spots.size, 0),
     risks: if site.needs_backup() { Risks(site) } else { none },
@@ -111,6 +114,24 @@ pub fn Draft.strays_of(self, variety: VarietyId) -> Int {
   max(@counts[variety] - @given_counts[variety] - (target.limit - target.in_given_rows()), 0)
 }
 
+// Counts the trees at risk. If a variety is beyond backup, its wanted trees still count when
+// they're missing. Otherwise every pollen tree would take the spot of one, to make the count lower.
+fn Draft.risk_count(self) -> Int {
+  var count = @risks?.count else return 0
+  for variety, is_beyond in @is_beyond_backup {
+    if is_beyond { count += max(@targets[variety].limit - @counts[variety], 0) }
+  }
+
+  count
+}
+
+// Says whether the tree in this spot is at risk, and wouldn't still be counted if it were missing.
+fn Draft.adds_to_risk(self, at: Size) -> Bool {
+  variety = @trees[at] else return false
+  @is_at_risk(at)
+    and not (@is_beyond_backup[variety] and @counts[variety] <= @targets[variety].limit)
+}
+
 pub fn Draft.score(self) -> Score {
   var uncovered = @gaps, barren = 0, short = 0, last_resorts = 0, extra = 0, unplanted = 0
   var strays = 0
@@ -135,7 +156,7 @@ pub fn Draft.score(self) -> Score {
     strays,
     extra,
     unplanted,
-    at_risk: @risks?.count else 0,
+    at_risk: @risk_count(),
     mixed_rows: @mixed_rows,
     breaks: @breaks,
   }
@@ -173,10 +194,10 @@ pub fn Draft.keep_if_better(edit self, mark: Size, before: Score) -> Bool {
 // The new tree's own risk isn't held against it.
 pub fn Draft.set_if_better(edit self, at: Size, tree: VarietyId?) -> Bool {
   var before = @score()
-  was_at_risk = @is_at_risk(at)
+  added_to_risk = @adds_to_risk(at)
   mark = @mark()
   @set(at, tree)
-  if @is_at_risk(at) and not was_at_risk { before.at_risk += 1 }
+  if @adds_to_risk(at) and not added_to_risk { before.at_risk += 1 }
   @keep_if_better(mark, before)
 }
 

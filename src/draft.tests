@@ -56,7 +56,13 @@ test "the trees at risk match a recount, and undoing restores them" (seed: u32) 
   }
 
   at_risk = samples.model_at_risk(site, draft.trees)
-  expect draft.score().at_risk == at_risk.size
+  var missing_beyond_backup = 0
+  for id, target in draft.targets {
+    if not draft.is_beyond_backup[id] { continue }
+    missing_beyond_backup += max(target.limit - draft.trees.count(tree => tree == id), 0)
+  }
+
+  expect draft.score().at_risk == at_risk.size + missing_beyond_backup
   for at in 0..site.spots.size { expect draft.is_at_risk(at) == at_risk.has(at) }
 
   draft.undo_to(0)

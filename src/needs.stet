@@ -26,6 +26,21 @@ pub fn of(site: Orchard, suits: [List<Bool>], aims: [Target]) -> List<Need> {
   })
 }
 
+// Says of each variety whether it needs a backup that no added pollen tree could give it. A donor
+// that can't be covered itself is never added as one.
+pub fn beyond_backup(site: Orchard, suits: [List<Bool>], needs: [Need]) -> List<Bool> {
+  usable =
+    List.filled_by(suits.size, id => VarietyId(id)).filter(id => needs[id] is :nothing | :coverable)
+  List.filled_by(suits.size, id => {
+    donors = usable.count(donor => suits[donor][id])
+    needs[id] is :coverable and match site.varieties[id].needed_backup() {
+      :unneeded => false
+      :tree => donors < 1
+      :variety => donors < 2
+    }
+  })
+}
+
 // Returns the varieties that can't be planted without leaving some tree uncovered, because every
 // chain of donors behind them ends in one that has none. Each comes after all of its donors.
 fn dead_ends(site: Orchard, suits: [List<Bool>]) -> List<VarietyId> {
