@@ -1289,3 +1289,179 @@ test "of the empty spots, the warning counts only those outside the given rows" 
       == ["WARNING: the plan leaves out 1 tree, for lack of pollen in the empty spots."]
   })
 }
+
+// The sheets that the farms below have in common.
+const flowering_together = Farm {
+  rows: "",
+  varieties: "",
+  pollination: "",
+  blooms: """
+    Bramley,early,2024-04-20,2024-04-30
+    Cox,early,2024-04-20,2024-04-30
+    Crab,early,2024-04-20,2024-04-30
+    Fuji,early,2024-04-20,2024-04-30
+    Gala,early,2024-04-20,2024-04-30
+    Honeycrisp,early,2024-04-20,2024-04-30
+    Malus,early,2024-04-20,2024-04-30
+    Spartan,early,2024-04-20,2024-04-30
+    """,
+  row_headings: "row,x,y,spacing,spots,variety",
+}
+
+test "a given row is filled, and the pollen tree that another row needs is extra" with scenarios {
+  farm = Farm {
+    ..flowering_together,
+    rows: "1,0,0,3,3,\n2,100,0,3,3,Gala\n",
+    varieties: "variety,wanted,pollen_only\nHoneycrisp,2,\nGala,3,\n",
+    pollination: "Gala,Honeycrisp\nHoneycrisp,Gala\n",
+    existing: "1,1,Honeycrisp\n1,3,Honeycrisp\n",
+  }
+
+  farm.with_files(() => {
+    expect run_command("farm --weakest 0") == CommandResult {
+      exit_code: 1,
+      stdout: """
+        Reach: 15 m. Blooms overlap by at least 1 day in each season: early.
+        Spots: 4 new, 2 existing, 0 empty.
+        Whole rows: 1 of the 2 planted.
+        Covered: 3 of the 6 that need pollen.
+        WARNING: no pollen reaches 3 trees.
+
+        PLANTING MAP
+        Row  1
+        1    h G*h
+        2    G!G!G!
+
+        H  Honeycrisp
+        G  Gala
+
+        Capitals are new trees, and small letters are existing ones.
+        * single pollen tree   ! not covered   . empty spot
+
+        Row  Spots  Trees
+        1    1      keep 1 Honeycrisp
+             2      plant 1 Gala *
+             3      keep 1 Honeycrisp
+        2    1-3    plant 3 Gala
+
+        NURSERY ORDER
+        Variety     Order  Existing  Wanted
+        Honeycrisp      0         2       2
+        Gala            4         0       3  1 extra, for pollen
+        Total           4         2       5
+
+        WEAKEST SPOTS
+        Not covered:
+        Row  Spots  Variety  Why
+        2    1-3    Gala     no Honeycrisp within reach
+
+        """,
+    }
+  })
+}
+
+test "a given row gets what its variety lacks, and no more for the extra one elsewhere"
+    with scenarios {
+  farm = Farm {
+    ..flowering_together,
+    rows: "1,0,0,3,3,\n2,100,0,3,5,Gala\n",
+    varieties: "variety,wanted,pollen_only\nHoneycrisp,2,\nGala,2,\nCrab,0,yes\n",
+    pollination: "Crab,Gala\nGala,Honeycrisp\nHoneycrisp,Gala\n",
+    existing: "1,1,Honeycrisp\n1,3,Honeycrisp\n2,1,Crab\n",
+  }
+
+  farm.with_files(() => {
+    expect run_command("farm --reach 6 --weakest 0") == CommandResult {
+      stdout: """
+        Reach: 6 m. Blooms overlap by at least 1 day in each season: early.
+        Spots: 3 new, 3 existing, 2 empty.
+        Whole rows: 0 of the 2 planted.
+        Covered: 5 of the 5 that need pollen.
+
+        PLANTING MAP
+        Row  1       5
+        1    h G*h
+        2    c G G . .
+
+        H  Honeycrisp
+        G  Gala
+        C  Crab
+
+        Capitals are new trees, and small letters are existing ones.
+        * single pollen tree   ! not covered   . empty spot
+
+        Row  Spots  Trees
+        1    1      keep 1 Honeycrisp
+             2      plant 1 Gala *
+             3      keep 1 Honeycrisp
+        2    1      keep 1 Crab
+             2-3    plant 2 Gala
+             4-5    leave empty
+
+        NURSERY ORDER
+        Variety     Order  Existing  Wanted
+        Honeycrisp      0         2       2
+        Gala            3         0       2  1 extra, for pollen
+        Crab            0         1       0
+        Total           3         3       4
+
+        WEAKEST SPOTS
+        None to list.
+
+        """,
+    }
+  })
+}
+
+test "a given row doesn't give way to backups, and its existing tree counts" with scenarios {
+  farm = Farm {
+    ..flowering_together,
+    rows: "1,0,0,3,3,\n2,100,0,3,4,Gala\n",
+    varieties: "variety,wanted,pollen_only,backup\nHoneycrisp,1,,\nGala,3,,none\nCrab,0,yes,\n",
+    pollination: "Crab,Gala\nGala,Honeycrisp\nHoneycrisp,Gala\n",
+    existing: "1,2,Honeycrisp\n2,1,Crab\n2,2,Gala\n",
+  }
+
+  farm.with_files(() => {
+    expect run_command("farm --weakest 0 --backup tree") == CommandResult {
+      stdout: """
+        Reach: 15 m. Blooms overlap by at least 1 day in each season: early.
+        Spots: 4 new, 3 existing, 0 empty.
+        Whole rows: 0 of the 2 planted.
+        Covered: 6 of the 6 that need pollen.
+        Backed up: 1 of the 1 that need a backup.
+
+        PLANTING MAP
+        Row  1
+        1    G*h G*
+        2    c g G G
+
+        H  Honeycrisp
+        G  Gala
+        C  Crab
+
+        Capitals are new trees, and small letters are existing ones.
+        * single pollen tree   ! not covered   . empty spot   ? at risk
+
+        Row  Spots  Trees
+        1    1      plant 1 Gala *
+             2      keep 1 Honeycrisp
+             3      plant 1 Gala *
+        2    1      keep 1 Crab
+             2      keep 1 Gala
+             3-4    plant 2 Gala
+
+        NURSERY ORDER
+        Variety     Order  Existing  Wanted
+        Honeycrisp      0         1       1
+        Gala            4         1       3  2 extra, for pollen
+        Crab            0         1       0
+        Total           4         3       4
+
+        WEAKEST SPOTS
+        None to list.
+
+        """,
+    }
+  })
+}

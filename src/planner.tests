@@ -359,3 +359,12 @@ test "a variety that's at risk gives way no more than it does when it asks for n
 
   expect lost_at_risk <= lost_otherwise + lost_otherwise / 5
 }
+
+test "a far row that's given to Gala gets its 6, though the Honeycrisp need more than 6" {
+  var site = block([], 15, [variety("Honeycrisp", 300, [1]), variety("Gala", 6, [0])])
+  for row in 0..10 { site.add_row("{row + 1}", row * 500, 0, 300, 30) }
+  site.add_row("Shop", 14_500, 0, 300, 6, given: 1)
+  made = lay_out(site, attempts: 2)
+  expect picture(site, trees_of(made)).ends_with(" BBBBBB")
+  expect made.uncovered_count() == 6 and made.order[1] > 6
+}
