@@ -4,6 +4,7 @@ import ./backups
 import ./balance
 import ./draft { Draft, Score }
 import ./given
+import ./holdings
 import ./orchard { Orchard }
 import ./plan { Plan }
 import ./rows
@@ -179,6 +180,9 @@ pub fn lay_out(site: Orchard, attempts: Int = max_attempts) -> Plan {
 
   // No tree is ordered beyond the wanted counts unless some tree needs it for cover or backup.
   claim every at in 0..result.cells.size { not waste.is_wasted(result, at) }
+
+  // A given row has an empty spot only if its variety's given rows hold all that it lacked.
+  claim every at in 0..result.cells.size { not holdings.is_unfilled(result, at) }
 
   // Asking for a backup never leaves more trees uncovered than the same orchard gets with none.
   claim if not site.needs_backup() { identical(result, plain_plan(site, attempts)) }

@@ -301,21 +301,22 @@ fn searched(site: Orchard) -> List<Size?> {
   search_with_backups(site, plain_plan(site.without_backups(), 2), 2).trees
 }
 
-test "a given row has only its variety, and is full unless that would waste a tree" (seed: u32) {
+test "given rows get all that their variety lacks, and each tree beyond that is needed" (
+  seed: u32,
+) {
   site = samples.awkward_with_given_rows(seed)
   trees = searched(site)
+  free = List.filled_by(trees.size, at => Size(at)).filter(at => site.spots[at].existing is none)
   for id, kind in site.varieties {
-    count = trees.count(tree => tree == id)
-    var has_empty_spot = false
-    for at, spot in site.spots {
-      if spot.given != id or spot.existing is not none or trees[at] == id { continue }
-      expect trees[at] is none and count >= kind.wanted
-      has_empty_spot = true
-    }
+    lacked = max(kind.wanted - site.spots.count(spot => spot.existing == id), 0)
+    in_rows = free.filter(at => site.spots[at].given == id)
+    held = in_rows.count(at => trees[at] == id)
+    expect in_rows.all(at => trees[at] == id or trees[at] is none)
+    expect held >= min(lacked, in_rows.size)
 
-    for at, spot in site.spots {
-      if spot.existing is not none or trees[at] != id { continue }
-      if count > kind.wanted or (has_empty_spot and spot.given is none) {
+    if trees.count(tree => tree == id) <= kind.wanted { continue }
+    for at in free {
+      if trees[at] == id and (site.spots[at].given is none or held > lacked) {
         expect is_missed(site, trees, at)
       }
     }

@@ -304,26 +304,37 @@ def needed_trees(farm, layout):
     return relied_on, backups
 
 
+def given_surplus(farm, layout, name):
+    """Returns how many more new trees a variety's given rows hold than it lacked."""
+    lacked = max(farm.wanted[name] - list(farm.existing.values()).count(name), 0)
+    return sum(farm.given.get(row) == name for row, _ in layout.new) - lacked
+
+
 def check_nothing_is_wasted(farm, layout):
-    """If a variety has extra trees, each new one of it is all that keeps some tree covered or backed up."""
+    """If a variety has extra trees, each new one of it is all that keeps some tree covered or backed up.
+
+    That leaves out those in its given rows, unless they are more than it lacked.
+    """
     relied_on, backups = needed_trees(farm, layout)
-    extra = {place for place, name in layout.new.items() if layout.extra[name]}
+    extra = {
+        place
+        for place, name in layout.new.items()
+        if layout.extra[name] and (place[0] not in farm.given or given_surplus(farm, layout, name) > 0)
+    }
     assert extra <= relied_on | backups
     seen["extra tree that's only a backup"] += len(extra - relied_on)
 
 
 def check_given_rows(farm, layout):
-    """A given row is planted only with its variety, and is full unless that would waste a tree."""
-    relied_on, backups = needed_trees(farm, layout)
+    """A given row is planted only with its variety, and is full unless that has all that it lacked."""
     for place in farm.points.keys() - farm.existing.keys():
         name = farm.given.get(place[0])
         if name and place in layout.new:
             assert layout.new[place] == name
             seen["uncovered tree in a given row"] += place in layout.uncovered
+            seen["extra trees only outside the given rows"] += layout.extra[name] and not given_surplus(farm, layout, name)
         elif name:
-            elsewhere = {other for other, kind in layout.new.items() if kind == name and other[0] not in farm.given}
-            assert not layout.short[name] and elsewhere <= relied_on | backups
-            seen["given row that gave way"] += bool(elsewhere)
+            assert given_surplus(farm, layout, name) >= 0
             seen["spare given spot while trees are short"] += any(layout.short.values()) and not layout.room
 
 
@@ -495,7 +506,7 @@ for thing in [
     "depends on a variety",
     "depends on the only variety",
     "uncovered tree in a given row",
-    "given row that gave way",
+    "extra trees only outside the given rows",
     "spare given spot while trees are short",
 ]:
     assert seen[thing] > 0, f"no report had this: {thing}"
