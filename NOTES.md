@@ -1,13 +1,7 @@
 # Notes
 
 ## Open questions about the spec
-Should a given row be filled even if that buys trees beyond the wanted count that no tree needs? The
-ticket for given rows says to fill them, but doesn't lift rule 6, so rule 6 is kept. That leaves spots
-of a given row empty in two cases, and in both, raising `wanted` fills them:
-- The given rows have more free spots than their variety lacks. A row of 6 that's given to Fuji, with
-  4 wanted, gets 4.
-- The variety is also needed as a pollen tree in other rows, and its wanted count doesn't stretch to
-  both. With 6 Fuji wanted and 1 needed elsewhere, that row gets 5.
+None.
 
 ## Rules that must always hold
 1. A tree is called covered only if one other tree is compatible with it, is within reach, and blooms
@@ -17,7 +11,8 @@ of a given row empty in two cases, and in both, raising `wanted` fills them:
 4. My existing trees stay where they are, and I'm never sold one of them again.
 5. Every tree that's left without pollen is pointed out to me.
 6. I'm not sold a tree beyond my wanted counts unless, without it, some tree would be uncovered or
-   would go from backed up to at risk.
+   would go from backed up to at risk. A variety *lacks* its wanted count less its existing trees.
+   Those in its given rows needn't be needed, unless the rows hold more new trees than it lacked.
 7. No plan rests on a bloom of more than 30 days.
 8. If my folder has something whose name begins with "existing", either my existing.csv is read or
    I'm told why there's no plan.
@@ -26,7 +21,7 @@ of a given row empty in two cases, and in both, raising `wanted` fills them:
 10. Every tree at risk is pointed out to me.
 11. Asking for a backup never leaves more trees uncovered than the same orchard gets with none.
 12. I'm never told to plant another variety in a row that I gave.
-13. If I give no row, every answer is exactly what it was before rows could be given.
+13. A given row has an empty spot only if its variety's given rows hold all that it lacked.
 
 ## Other rules
 - One donor must serve in every season. A tree with one neighbour for early springs and another for
@@ -44,7 +39,7 @@ of a given row empty in two cases, and in both, raising `wanted` fills them:
   spots stay empty.
 - An existing tree of another variety stays in a given row, and the spots around it are filled.
 - Where a given row can't be full, spots with no pollen are the first to stay empty.
-- Another donor is preferred to a pollen tree that would leave a spot of a given row empty.
+- A variety's extra trees go in its given rows where they can, and else another donor is preferred.
 - A pollen tree takes a planting spot, so in a full orchard it displaces a wanted tree. The order
   shows both, as "extra" and "short".
 - If wanted trees are missing while spots are empty, the warning counts only as many as would fit.

@@ -72,10 +72,11 @@ the row's free spots with that variety, even where no pollen can reach them, and
 there, not even a pollen tree. Those trees count toward the wanted number, and the other rows are
 planned around them. Several rows may be given to one variety, and every row may be given.
 
-You're still never sold a tree beyond the wanted count that no tree needs. So spots of a given row
-stay empty if `wanted` is too small to fill it, or to fill it and also supply the pollen trees of that
-variety that other rows need. To have the row full, raise `wanted`. A row that's given to a crab apple
-with 0 wanted gets only the crabs that are needed.
+A variety **lacks** its wanted count less its existing trees. Its given rows get that many, up to
+their free spots, whatever other rows need. Any more of it that the other rows need for pollen are
+ordered as extra. Spots of a given row stay empty if `wanted` is too small to fill it, so to have the
+row full, raise `wanted`. A row that's given to a crab apple with 0 wanted gets only the crabs that
+are needed.
 
 ## The input
 The folder holds CSV files in UTF-8, as a spreadsheet saves them. Copy `example` to start.
@@ -122,17 +123,19 @@ These are proved of every plan, whatever layout the search proposes:
 - The order for each variety equals the number of its new trees on the map. What it's short or extra
   is measured from the wanted count, less the existing trees.
 - Every existing tree is on the map at its own spot, with its own variety, and isn't ordered.
-- No other variety is planted in a given row. That doesn't say that the row is filled.
-- If the map has more of a variety than was wanted, each new tree of it is the only donor of some
-  tree that needs pollen, or some tree would go from backed up to at risk without it.
+- No other variety is planted in a given row.
+- If the map has more of a variety than was wanted, each new tree of it outside its given rows is the
+  only donor of some tree that needs pollen, or some tree would go from backed up to at risk without
+  it. So is each inside them, if they hold more new trees than the variety lacked.
 - The checks behind exit code 1 find fault with a plan in just three cases: a tree is uncovered, a
   tree is at risk, or a wanted tree is missing while a spot where it may stand is empty.
 
-Asking for a backup never raises the number of uncovered trees. That's checked on every run with a
-backup, against the plan with none, and the program would stop if the number were higher. That it
-doesn't stop is only tested. Only the number is compared, so the uncovered trees may be different
-ones, and an existing tree may lose its pollen. Rarely, with given rows, the program keeps the number
-down by adding no backups at all. The trees at risk are still reported.
+Two rules are checked on every run, and the program would stop if one were broken. That it doesn't
+stop is only tested.
+- A given row has an empty spot only if its variety's given rows hold all that it lacked.
+- Asking for a backup never raises the number of uncovered trees, against the plan with none. Only
+  the number is compared, so the uncovered trees may be different ones, and an existing tree may lose
+  its pollen.
 
 Apart from that check of a bloom's dates, the proofs start at the orchard that was read from the
 files, and they stop at the plan in memory. They don't say that the plan is a good one, and one with
@@ -149,11 +152,7 @@ These are only tested:
   no missing tree that may stand there would get pollen, and that the same input gives the same plan.
 - That a new tree that some variety suits goes without pollen only if another tree depends on it, or
   its row was given.
-- That a spot in a given row stays empty only if its variety has its wanted count, and each new tree
-  of it in the other rows is needed for cover or backup. That can leave the whole row empty, with no
-  warning, so look at your given rows on the map.
-- That a column of empty `variety` cells gives the same orchard as no such column. That such orchards
-  get the answers that they got before rows could be given rests on the earlier tests' whole reports.
+- That a column of empty `variety` cells gives the same orchard as no such column.
 - That every wanted tree is planted in a block with twice the room that's needed and no given rows,
   whatever the table says, and that all of them are covered there if the table allows it.
 - That with backups too, every wanted tree is planted in such a block, and no spot is left empty

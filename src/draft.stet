@@ -107,8 +107,9 @@ pub fn Draft.would_back_up(self, at: Size, donor: VarietyId) -> Bool {
   @trees[at] is some(receiver) and @suits[donor][receiver] and @risks?.would_end(at, donor) == true
 }
 
-// Each of these takes a tree from the given rows in the end, if they have one that nothing needs.
-pub fn Draft.strays_of(self, variety: VarietyId) -> Int {
+// Counting these keeps a variety's pollen trees in the rows that were given to it, where they can
+// be.
+fn Draft.strays_of(self, variety: VarietyId) -> Int {
   target = @targets[variety]
   if target.given_spots == 0 { return 0 }
   max(@counts[variety] - @given_counts[variety] - (target.limit - target.in_given_rows()), 0)

@@ -1,6 +1,5 @@
 // Looks after the rows that the grower gave to a variety. They're filled before any other stage,
 // and the rest of the search works around them.
-import ./balance
 import ./draft { Draft }
 import ./orchard { VarietyId }
 
@@ -81,39 +80,4 @@ fn move_where(edit layout: Draft, is_in_want: fn(Draft, Size) -> Bool) {
 pub fn move_to_pollen(edit layout: Draft) {
   move_where(edit layout, (now, at) => now.is_gap(at))
   move_where(edit layout, (now, at) => now.is_gap(at) or now.is_at_risk(at))
-}
-
-fn remove_idle_strays(edit layout: Draft) {
-  for at in 0..layout.trees.size {
-    variety = layout.trees[at] else continue
-    is_outside = layout.is_free(at) and layout.site.spots[at].given is none
-    if is_outside and layout.strays_of(variety) > 0 { _ = remove_if_idle(edit layout, at) }
-  }
-}
-
-// Works back from the ends of the given rows, for as long as their varieties have extra trees.
-fn remove_surplus(edit layout: Draft, may_go: fn(Draft, Size) -> Bool) {
-  for at in reverse spots_of(layout) {
-    variety = layout.trees[at] else continue
-    if layout.counts[variety] > layout.targets[variety].limit and may_go(layout, at) {
-      _ = remove_if_idle(edit layout, at)
-    }
-  }
-}
-
-// A variety that's needed for its pollen in other rows may be over its wanted count, and then no
-// tree of it may be ordered that nothing needs. So its given rows give way, but only to trees that
-// are needed. It's for a finished layout, or the search would empty them to be rid of their gaps.
-pub fn give_way(edit layout: Draft) {
-  loop {
-    mark = layout.mark()
-    remove_idle_strays(edit layout)
-    fill(edit layout)
-    move_to_pollen(edit layout)
-    remove_surplus(edit layout, (now, at) => now.is_gap(at))
-    remove_surplus(edit layout, (now, at) => now.is_at_risk(at))
-    remove_surplus(edit layout, (_, _) => true)
-    if layout.mark() == mark { return }
-    balance.settle(edit layout)
-  }
 }

@@ -29,3 +29,37 @@ pub spec fn is_unfilled(made: Plan, at: Int) -> Bool {
     and made.site.spots[at].given is some(id)
     and held(made.site, made.cells, id) < lacked(made.site, id)
 }
+
+// Returns how many more new trees each variety's given rows hold than it lacked.
+pub fn surpluses(made: Plan) -> List<Int> {
+  claim result.size == made.site.varieties.size
+  claim every id, surplus in result {
+    surplus == held(made.site, made.cells, id) - lacked(made.site, id)
+  }
+
+  var counts = List.filled(made.site.varieties.size, 0)
+  for at, spot in made.site.spots {
+    invariant every id, count in counts {
+      count == range_list(0, at).count(earlier => is_held(made.site, made.cells, id, earlier))
+    }
+
+    if spot.given is some(id) and made.cells[at] is :new(_) { counts[id] += 1 }
+  }
+
+  existing = targets.existing_counts(made.site)
+  List.filled_by(
+    counts.size,
+    id => counts[id] - max(made.site.varieties[id].wanted - existing[id], 0),
+  )
+}
+
+pub fn has_unfilled_spot(made: Plan) -> Bool {
+  claim result == any at in 0..made.cells.size { is_unfilled(made, at) }
+
+  spare = surpluses(made)
+  for at, spot in made.site.spots {
+    if spot.given is some(id) and made.cells[at] is :empty and spare[id] < 0 { return true }
+  }
+
+  false
+}

@@ -89,8 +89,7 @@ fn attempt(take layout: Draft, number: Int) -> Draft {
 
 // Pollen comes first, then meeting every target, and then doing so with few donors that have no
 // pollen themselves. After that, a mixed row weighs as much as one wanted tree giving way to a
-// pollen tree, so that several rows aren't broken up to save a tree. A spot that a given row
-// loses to a pollen tree elsewhere weighs twice as much again.
+// pollen tree, so that several rows aren't broken up to save a tree.
 fn faults(layout: Draft) -> (Int, Int, Bool, Int, Int) {
   score = layout.score()
   is_short = score.short > 0
@@ -100,7 +99,7 @@ fn faults(layout: Draft) -> (Int, Int, Bool, Int, Int) {
     score.barren,
     is_short,
     last_resorts,
-    score.short + score.extra + 2 * score.mixed_rows + 4 * score.strays,
+    score.short + score.extra + 2 * score.mixed_rows,
   )
 }
 
@@ -117,7 +116,6 @@ fn search(site: Orchard, attempts: Int) -> Draft {
     if (faults(layout), layout.score()) < (faults(best), best.score()) { best = layout }
   }
 
-  given.give_way(edit best)
   best
 }
 
@@ -165,20 +163,21 @@ fn search_with_backups(site: Orchard, plain: Plan, attempts: Int) -> Draft {
     if is_better_insured(layout, best) { best = layout }
   }
 
-  // This may put a tree back in a given row where it gets no pollen, and backups mustn't cost
-  // cover.
-  given.give_way(edit best)
-  if best.score().overdrawn > 0 { planted_as(blank, plain) } else { best }
+  best
 }
 
-fn plain_plan(site: Orchard, attempts: Int) -> Plan {
-  waste.trim(Plan(site, search(site, attempts).trees))
+fn finish(site: Orchard, layout: Draft) -> Plan {
+  made = waste.trim(Plan(site, layout.trees))
+  if holdings.has_unfilled_spot(made) { panic("given rows get all that their variety lacks") }
+  made
 }
+
+fn plain_plan(site: Orchard, attempts: Int) -> Plan { finish(site, search(site, attempts)) }
 
 pub fn lay_out(site: Orchard, attempts: Int = max_attempts) -> Plan {
   claim identical(result.site, site)
 
-  // No tree is ordered beyond the wanted counts unless some tree needs it for cover or backup.
+  // No extra tree is ordered unless some tree needs it for cover or backup.
   claim every at in 0..result.cells.size { not waste.is_wasted(result, at) }
 
   // A given row has an empty spot only if its variety's given rows hold all that it lacked.
@@ -192,7 +191,7 @@ pub fn lay_out(site: Orchard, attempts: Int = max_attempts) -> Plan {
 
   if not site.needs_backup() { return plain_plan(site, attempts) }
   plain = plain_plan(site.without_backups(), attempts)
-  made = waste.trim(Plan(site, search_with_backups(site, plain, attempts).trees))
+  made = finish(site, search_with_backups(site, plain, attempts))
   if made.uncovered_count() > plain.uncovered_count() { panic("backups never cost cover") }
   made
 }

@@ -269,7 +269,7 @@ test "the other rows are placed to give a given row its pollen, and to have some
   expect planned(samples.give(site, "...A")) == "... ... BBB AAA"
 }
 
-test "another donor is preferred to one that a given row would have to give up" {
+test "another donor is preferred to an extra tree outside its variety's given rows" {
   crab = variety("Crab", 0, [1], is_pollen_only: true)
   var site = block([], 2, [variety("A", 3, [1], is_pollen_only: true), variety("B", 8, []), crab])
   site.add_row("1", 0, 0, 200, 3, given: 0)

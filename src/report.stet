@@ -1,8 +1,8 @@
 // Words a plan for the grower.
 import unicode
 import ./coverage
+import ./holdings
 import ./input { Metres }
-import ./orchard { Orchard }
 import ./plan { Plan }
 import ./planting_map
 import ./targets
@@ -18,16 +18,10 @@ fn at_risk_count(made: Plan) -> Int { made.standings.count(standing => standing.
 
 fn empty_count(made: Plan) -> Int { made.cells.count(cell => cell is :empty) }
 
-// How many more trees of a variety the grower wants than already stand.
-spec fn lacking(site: Orchard, id: Int) -> Int {
-  if not (0 <= id < site.varieties.size) { return 0 }
-  site.varieties[id].wanted - targets.existing_count(site, id)
-}
-
 // Returns how many of each variety are missing from the wanted count. It's negative for extra ones.
 fn shortfalls(made: Plan) -> List<Int> {
   claim result.size == made.order.size
-  claim every id, missing in result { missing == max(lacking(made.site, id), 0) - made.order[id] }
+  claim every id, missing in result { missing == holdings.lacked(made.site, id) - made.order[id] }
 
   aims = targets.of(made.site)
   List.filled_by(aims.size, id => aims[id].limit - aims[id].existing - made.order[id])
@@ -40,7 +34,7 @@ spec fn is_usable(made: Plan, at: Int) -> Bool {
   0 <= at < min(made.cells.size, made.site.spots.size)
     and made.cells[at] is :empty
     and (made.site.spots[at].given is not some(id)
-      or (id < made.order.size and made.order[id] < lacking(made.site, id)))
+      or (id < made.order.size and made.order[id] < holdings.lacked(made.site, id)))
 }
 
 fn usable_count(made: Plan) -> Int {
@@ -66,7 +60,7 @@ fn left_out_count(made: Plan) -> Int { min(short_count(made), usable_count(made)
 spec fn is_left_out(made: Plan, id: Int, at: Int) -> Bool {
   0 <= id < made.order.size
     and 0 <= at < min(made.cells.size, made.site.spots.size)
-    and made.order[id] < lacking(made.site, id)
+    and made.order[id] < holdings.lacked(made.site, id)
     and made.cells[at] is :empty
     and (made.site.spots[at].given is not some(owner) or owner == id)
 }

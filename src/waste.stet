@@ -1,6 +1,7 @@
 // The last word on trees beyond the wanted counts. The search takes out those that nothing needs,
 // but it goes by its own unproved bookkeeping, so its answer is held to the survey here.
 import ./coverage { Cell }
+import ./holdings
 import ./nearby { Nearby }
 import ./orchard { Orchard }
 import ./plan { Plan }
@@ -9,12 +10,15 @@ pub spec fn tree_count(cells: [Cell], variety: Int) -> Int {
   cells.count(cell => cell.variety() is some(planted) and planted == variety)
 }
 
-// It's a new tree, of a variety that the map has more of than the grower wanted.
+// It's a new tree, of a variety that the map has more of than the grower wanted. If it's in a given
+// row, that variety's given rows also hold more new trees than it lacked.
 pub spec fn is_extra(site: Orchard, cells: [Cell], at: Int) -> Bool {
-  0 <= at < cells.size
+  0 <= at < min(cells.size, site.spots.size)
     and cells[at] is :new(variety)
     and variety < site.varieties.size
     and tree_count(cells, variety) > site.varieties[variety].wanted
+    and (site.spots[at].given is none
+      or holdings.held(site, cells, variety) > holdings.lacked(site, variety))
 }
 
 // The receiver needs pollen, and would have none without this donor.
@@ -126,10 +130,12 @@ pub fn find_wasted(made: Plan) -> Size? {
 
   needed = needed_trees(made)
   counts = tree_counts(made)
+  surpluses = holdings.surpluses(made)
   near = Nearby(made.site)
   for at, cell in made.cells {
     :new(variety) = cell else continue
     if counts[variety] <= made.site.varieties[variety].wanted or needed[at] { continue }
+    if made.site.spots[at].given is not none and surpluses[variety] <= 0 { continue }
     if not is_a_needed_backup(made, near, at) { return at }
   }
 

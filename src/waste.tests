@@ -40,3 +40,9 @@ test "an extra tree goes if the trees that it pollinates are at risk even with i
   site = block([3], 8, [variety("A", 1, []), variety("B", 0, [0])])
   expect trimmed(samples.insured(site, :variety), "BBA") == ".BA"
 }
+
+test "a given row keeps what its variety lacked, and any more only while they're needed" {
+  varieties = [variety("A", 2, [1], is_pollen_only: true), variety("B", 2, [])]
+  site = samples.give(block([3, 1, 3], 2, varieties), "A..")
+  expect trimmed(site, each("AAA A BAB", ".AA . BAB")) == ".AA . BAB"
+}

@@ -1,6 +1,6 @@
 #!/bin/sh
 # Lays out the largest orchard that's allowed, with three fifths of its rows given to Gala. They have
-# spots to spare, and must give way to the Gala that the Fuji in the other rows need for pollen.
+# spots to spare, and the Gala that the Fuji in the other rows need for pollen are extra.
 set -eu
 
 mkdir farm
@@ -18,11 +18,12 @@ END
 
 # It only exits with 0 if every tree is covered, and the spare spots aren't blamed on pollen.
 "$PROGRAM" farm > report
-grep -Eq '^Gala +300000 +0 +300000$' report
+grep -Eq '^Gala +30[0-9]{4} +0 +300000 +[0-9]+ extra, for pollen$' report
 
 # In the planting list, a row's name is only on its first line.
 awk '/^Row +Spots +Trees/ { is_list = 1; next }
   /^$/ { is_list = 0 }
   is_list && /^[0-9]/ { row = $1 }
   is_list && / Fuji/ { if (row <= 1200) is_misplaced = 1; else is_planted = 1 }
-  END { exit is_misplaced || !is_planted }' report
+  is_list && / Gala/ && row <= 1200 { sub(/.*plant /, ""); held += $1 }
+  END { exit is_misplaced || !is_planted || held < 300000 }' report
