@@ -1465,3 +1465,220 @@ test "a given row doesn't give way to backups, and its existing tree counts" wit
     }
   })
 }
+
+test "a pollen tree displaces a tree of the larger variety, and not the only Fuji" with scenarios {
+  farm = Farm {
+    ..flowering_together,
+    rows: "1,0,0,3,2,\n2,4,0,3,1,\n3,8,0,3,1,\n",
+    varieties: "variety,wanted,pollen_only\nGala,3,\nFuji,1,\nCrab,0,yes\n",
+    pollination: "Crab,Fuji\nCrab,Gala\n",
+  }
+
+  farm.with_files(() => {
+    expect run_command("farm --reach 6 --weakest 0") == CommandResult {
+      stdout: """
+        Reach: 6 m. Blooms overlap by at least 1 day in each season: early.
+        Spots: 4 new, 0 existing, 0 empty.
+        Whole rows: 3 of the 3 planted.
+        Covered: 3 of the 3 that need pollen.
+
+        PLANTING MAP
+        Row  1
+        1    G G
+        2    C*
+        3    F
+
+        G  Gala
+        F  Fuji
+        C  Crab
+
+        Capitals are new trees, and small letters are existing ones.
+        * single pollen tree   ! not covered   . empty spot
+
+        Row  Spots  Trees
+        1    1-2    plant 2 Gala
+        2    1      plant 1 Crab *
+        3    1      plant 1 Fuji
+
+        NURSERY ORDER
+        Variety  Order  Existing  Wanted
+        Gala         2         0       3  1 short
+        Fuji         1         0       1
+        Crab         1         0       0  1 extra, for pollen
+        Total        4         0       4
+
+        WEAKEST SPOTS
+        None to list.
+
+        """,
+    }
+  })
+}
+
+test "a backup doesn't displace the only Fuji, though it's at risk" with scenarios {
+  farm = Farm {
+    ..flowering_together,
+    rows: "1,0,0,3,4,\n2,4,0,3,1,\n",
+    varieties: "variety,wanted,pollen_only\nGala,3,\nFuji,1,\nCrab,0,yes\nMalus,0,yes\n",
+    pollination: "Crab,Fuji\nCrab,Gala\nMalus,Gala\n",
+    existing: "1,3,Crab\n",
+  }
+
+  farm.with_files(() => {
+    expect run_command("farm --reach 6 --weakest 0 --backup variety") == CommandResult {
+      exit_code: 1,
+      stdout: """
+        Reach: 6 m. Blooms overlap by at least 1 day in each season: early.
+        Spots: 4 new, 1 existing, 0 empty.
+        Whole rows: 1 of the 2 planted.
+        Covered: 3 of the 3 that need pollen.
+        Backed up: 2 of the 3 that need a backup.
+        WARNING: no backup for 1 tree.
+
+        PLANTING MAP
+        Row  1
+        1    G G c F?
+        2    M*
+
+        G  Gala
+        F  Fuji
+        C  Crab
+        M  Malus
+
+        Capitals are new trees, and small letters are existing ones.
+        * single pollen tree   ! not covered   . empty spot   ? at risk
+
+        Row  Spots  Trees
+        1    1-2    plant 2 Gala
+             3      keep 1 Crab
+             4      plant 1 Fuji
+        2    1      plant 1 Malus *
+
+        NURSERY ORDER
+        Variety  Order  Existing  Wanted
+        Gala         2         0       3  1 short
+        Fuji         1         0       1
+        Crab         0         1       0
+        Malus        1         0       0  1 extra, for pollen
+        Total        4         1       4
+
+        WEAKEST SPOTS
+        At risk:
+        Row  Spots  Variety  Depends on
+        1    4      Fuji     Crab, the only variety that suits it
+
+        """,
+    }
+  })
+}
+
+test "each wanted variety that the plan has none of is named, and the exit code says so"
+    with scenarios {
+  farm = Farm {
+    ..flowering_together,
+    rows: "1,0,0,3,2,\n",
+    varieties: "variety,wanted,pollen_only\nGala,2,\nFuji,1,\nMalus,0,yes\nBramley,1,\nCrab,0,yes\n",
+    pollination: "Crab,Bramley\nCrab,Fuji\nCrab,Gala\n",
+    existing: "1,1,Gala\n",
+  }
+
+  farm.with_files(() => {
+    expect run_command("farm --weakest 0") == CommandResult {
+      exit_code: 1,
+      stdout: """
+        Reach: 15 m. Blooms overlap by at least 1 day in each season: early.
+        Spots: 1 new, 1 existing, 0 empty.
+        Whole rows: 0 of the 1 planted.
+        Covered: 1 of the 1 that need pollen.
+        WARNING: the plan has no Fuji.
+        WARNING: the plan has no Bramley.
+
+        PLANTING MAP
+        Row  1
+        1    g C*
+
+        G  Gala
+        F  Fuji
+        M  Malus
+        B  Bramley
+        C  Crab
+
+        Capitals are new trees, and small letters are existing ones.
+        * single pollen tree   ! not covered   . empty spot
+
+        Row  Spots  Trees
+        1    1      keep 1 Gala
+             2      plant 1 Crab *
+
+        NURSERY ORDER
+        Variety  Order  Existing  Wanted
+        Gala         0         1       2  1 short
+        Fuji         0         0       1  1 short
+        Malus        0         0       0
+        Bramley      0         0       1  1 short
+        Crab         1         0       0  1 extra, for pollen
+        Total        1         1       4
+
+        WEAKEST SPOTS
+        None to list.
+
+        """,
+    }
+  })
+}
+
+test "the warning of a missing variety comes after the others" with scenarios {
+  farm = Farm {
+    ..flowering_together,
+    rows: "1,0,0,3,2,\n2,100,0,3,1,\n",
+    varieties: "variety,wanted,pollen_only\nFuji,1,\nGala,1,\nCrab,0,yes\n",
+    pollination: "Crab,Fuji\nCrab,Gala\n",
+    existing: "1,1,Gala\n1,2,Crab\n",
+  }
+
+  farm.with_files(() => {
+    expect run_command("farm --weakest 0 --backup tree") == CommandResult {
+      exit_code: 1,
+      stdout: """
+        Reach: 15 m. Blooms overlap by at least 1 day in each season: early.
+        Spots: 0 new, 2 existing, 1 empty.
+        Whole rows: 0 of the 1 planted.
+        Covered: 1 of the 1 that need pollen.
+        Backed up: 0 of the 1 that need a backup.
+        WARNING: the plan leaves out 1 tree, for lack of pollen in the empty spots.
+        WARNING: no backup for 1 tree.
+        WARNING: the plan has no Fuji.
+
+        PLANTING MAP
+        Row  1
+        1    g?c
+        2    .
+
+        F  Fuji
+        G  Gala
+        C  Crab
+
+        Capitals are new trees, and small letters are existing ones.
+        * single pollen tree   ! not covered   . empty spot   ? at risk
+
+        Row  Spots  Trees
+        1    1      keep 1 Gala
+             2      keep 1 Crab
+        2    1      leave empty
+
+        NURSERY ORDER
+        Variety  Order  Existing  Wanted
+        Fuji         0         0       1  1 short
+        Gala         0         1       1
+        Crab         0         1       0
+        Total        0         2       2
+
+        WEAKEST SPOTS
+        At risk:
+        Row  Spots  Variety  Depends on
+        1    1      Gala     Crab, row 1, spot 2
+
+        """,
+    }
+  })
+}

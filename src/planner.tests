@@ -369,3 +369,10 @@ test "a far row that's given to Gala gets its 6, though the Honeycrisp need more
   expect picture(site, trees_of(made)).ends_with(" BBBBBB")
   expect made.uncovered_count() == 6 and made.order[1] > 6
 }
+
+test "three crabs displace three of 78 Gala, and neither of 2 Cox" {
+  crab = variety("Crab", 0, [0, 1], is_pollen_only: true)
+  var site = block([], 15, [variety("Gala", 78, []), variety("Cox", 2, []), crab])
+  for row in 0..4 { site.add_row("{row + 1}", row * 500, 0, 300, 20) }
+  expect lay_out(site).order == [75, 2, 3]
+}
