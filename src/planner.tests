@@ -376,3 +376,33 @@ test "three crabs displace three of 78 Gala, and neither of 2 Cox" {
   for row in 0..4 { site.add_row("{row + 1}", row * 500, 0, 300, 20) }
   expect lay_out(site).order == [75, 2, 3]
 }
+
+// A block that's full or overfull, with one large variety and some small ones. Each has a crab that
+// suits it, which may not be the one that suits the others.
+fn full_with_small_varieties(seed: Int) -> Orchard {
+  var rng = random.new(seed)
+  sizes = List.filled(rng.between(3, 5), rng.between(15, 20))
+  var grown = List.filled_by(rng.between(1, 3), id => variety("V{id}", rng.between(1, 6), []))
+  wanted = sizes.sum() - grown.sum(small => Int(small.wanted)) + max(rng.between(-40, 40), 0)
+  grown.insert(rng.below(grown.size + 1), variety("Large", wanted, []))
+
+  var crabs = List.filled_by(2, id => variety("Crab{id}", 0, [], is_pollen_only: true))
+  for id in 0..grown.size {
+    first = rng.below(2)
+    crabs[first].pollinates.push(id)
+    if rng.chance(0.5) { crabs[1 - first].pollinates.push(id) }
+  }
+
+  samples.insured(block(sizes, rng.between(6, 12), grown + crabs), Backup.all[rng.below(3)])
+}
+
+test "in a full block, each small variety keeps a tree, and four fifths of its share" (seed: u32) {
+  site = full_with_small_varieties(seed)
+  order = lay_out(site, attempts: 2).order
+  all_wanted = site.varieties.sum(kind => Int(kind.wanted))
+  for id, kind in site.varieties {
+    if kind.wanted == 0 or kind.name == "Large" { continue }
+    share = kind.wanted * site.spots.size / all_wanted
+    expect order[id] >= 1 and 5 * order[id] >= 4 * share
+  }
+}

@@ -163,6 +163,7 @@ class Layout:
         counts, kept = collections.Counter(trees.values()), collections.Counter(farm.existing.values())
         self.short = {name: max(farm.wanted[name] - counts[name], 0) for name in farm.names}
         self.extra = {name: max(counts[name] - max(farm.wanted[name], kept[name]), 0) for name in farm.names}
+        self.absent = [name for name in farm.names if farm.wanted[name] and not counts[name]]
         missing = [name for name in farm.names if self.short[name]]
         self.room = sum(any(farm.admits(place, name) for name in missing) for place in farm.points.keys() - trees.keys())
         self.is_short_with_room = self.room > 0
@@ -244,6 +245,8 @@ def check_summary(farm, layout, text):
         expected.append(f"WARNING: the plan leaves out {left_out}, for lack of pollen in the empty spots.")
     if layout.at_risk:
         expected.append(f"WARNING: no backup for {plural(len(layout.at_risk), 'tree')}.")
+    expected += [f"WARNING: the plan has no {name}." for name in layout.absent]
+    seen["several wanted varieties with no tree"] += len(layout.absent) > 1
     assert text.strip().split("\n") == expected
 
 
@@ -441,7 +444,7 @@ def check(farm):
     check_nothing_is_wasted(farm, layout)
     check_given_rows(farm, layout)
     check_empty_spots(farm, layout)
-    assert ran.returncode == (1 if layout.uncovered or layout.is_short_with_room or layout.at_risk else 0)
+    assert ran.returncode == (1 if layout.uncovered or layout.is_short_with_room or layout.at_risk or layout.absent else 0)
     return layout
 
 
@@ -487,6 +490,7 @@ for thing in [
     "symbols of 3",
     "later panel",
     "short",
+    "several wanted varieties with no tree",
     "more missing than would fit",
     "fewer missing than would fit",
     "extra",
