@@ -22,6 +22,7 @@ None.
 11. Asking for a backup never leaves more trees uncovered than the same orchard gets with none.
 12. I'm never told to plant another variety in a row that I gave.
 13. A given row has an empty spot only if its variety's given rows hold all that it lacked.
+14. If I want a variety and the plan has none, I'm told.
 
 ## Other rules
 - One donor must serve in every season. A tree with one neighbour for early springs and another for

@@ -46,8 +46,9 @@ Here is part of the report on `example`, whose data is made up. Small letters ar
     Total            150        34     184
 
 It exits with 1, after printing the report, if some tree that needs pollen isn't covered, if one is
-at risk, or if wanted trees were left out because the empty spots get no pollen. Otherwise a plan
-gives 0. A mistake in the input gives 2, and output that couldn't be written gives 3.
+at risk, if wanted trees were left out because the empty spots get no pollen, or if the plan has no
+tree of a wanted variety, new or existing. Each has its warning. Otherwise a plan gives 0. A mistake
+in the input gives 2, and output that couldn't be written gives 3.
 
 In a cramped orchard where three varieties pollinate one another only in a ring, the plan may leave a
 tree uncovered that another layout would cover. It's reported like any other, with exit code 1.
@@ -127,8 +128,9 @@ These are proved of every plan, whatever layout the search proposes:
 - If the map has more of a variety than was wanted, each new tree of it outside its given rows is the
   only donor of some tree that needs pollen, or some tree would go from backed up to at risk without
   it. So is each inside them, if they hold more new trees than the variety lacked.
-- The checks behind exit code 1 find fault with a plan in just three cases: a tree is uncovered, a
-  tree is at risk, or a wanted tree is missing while a spot where it may stand is empty.
+- The checks behind exit code 1 find fault with a plan in just four cases: a tree is uncovered, a
+  tree is at risk, a wanted tree is missing while a spot where it may stand is empty, or a wanted
+  variety has no tree. The varieties that are picked out for that last warning are just those.
 
 Two rules are checked on every run, and the program would stop if one were broken. That it doesn't
 stop is only tested.

@@ -8,7 +8,7 @@ import ./planner
 import ./report
 import ./sheet { Mistake, Sheet }
 
-const exit_lacks_pollen: u8 = 1
+const exit_warning: u8 = 1
 const exit_bad_input: u8 = 2
 const exit_output_lost: u8 = 3
 
@@ -90,5 +90,6 @@ fn main() -> u8 {
     return complain(exit_output_lost, "the output is incomplete: {e}")
   }
 
-  if report.lacks_pollen(made) or report.lacks_backup(made) { exit_lacks_pollen } else { 0 }
+  has_warning = report.lacks_pollen(made) or report.lacks_backup(made) or report.lacks_variety(made)
+  if has_warning { exit_warning } else { 0 }
 }

@@ -3,9 +3,11 @@ import unicode
 import ./coverage
 import ./holdings
 import ./input { Metres }
+import ./orchard { VarietyId }
 import ./plan { Plan }
 import ./planting_map
 import ./targets
+import ./waste
 import ./weakest
 
 fn metres(centimetres: Int) -> Text {
@@ -87,6 +89,32 @@ pub fn lacks_backup(made: Plan) -> Bool {
   at_risk_count(made) > 0
 }
 
+// The variety is wanted, and has no tree on the map.
+spec fn is_absent(made: Plan, id: Int) -> Bool {
+  0 <= id < made.site.varieties.size
+    and made.site.varieties[id].wanted > 0
+    and waste.tree_count(made.cells, id) == 0
+}
+
+fn absent_varieties(made: Plan) -> List<VarietyId> {
+  claim every id in result { is_absent(made, id) }
+  claim every id in 0..made.site.varieties.size {
+    if is_absent(made, id) { result.has(id) }
+  }
+
+  counts = waste.tree_counts(made)
+  List
+    .filled_by(counts.size, id => VarietyId(id))
+    .filter(id => made.site.varieties[id].wanted > 0 and counts[id] == 0)
+}
+
+// Says whether some wanted variety has no tree, new or existing.
+pub fn lacks_variety(made: Plan) -> Bool {
+  claim result == any id in 0..made.site.varieties.size { is_absent(made, id) }
+
+  not absent_varieties(made).is_empty()
+}
+
 fn backup_line(made: Plan) -> Text {
   backed_up = made.standings.count(standing => standing.is_backed_up())
   needy = made.cells.count(
@@ -124,6 +152,10 @@ fn summary(made: Plan) -> Text {
 
   if lacks_backup(made) {
     text.add("WARNING: no backup for {trees(at_risk_count(made))}.\n")
+  }
+
+  for id in absent_varieties(made) {
+    text.add("WARNING: the plan has no {site.varieties[id].name}.\n")
   }
 
   text

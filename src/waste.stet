@@ -110,7 +110,7 @@ fn is_a_needed_backup(made: Plan, near: Nearby, at: Size) -> Bool {
   near.list(at).any(receiver => would_lose_backup(made, near, receiver, at))
 }
 
-fn tree_counts(made: Plan) -> List<Int> {
+pub fn tree_counts(made: Plan) -> List<Int> {
   claim result.size == made.site.varieties.size
   claim every variety, count in result { count == tree_count(made.cells, variety) }
 
