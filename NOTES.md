@@ -43,6 +43,10 @@ None.
 - A variety's extra trees go in its given rows where they can, and else another donor is preferred.
 - A pollen tree takes a planting spot, so in a full orchard it displaces a wanted tree. The order
   shows both, as "extra" and "short".
+- Large varieties give way before small ones. Each variety should keep four fifths of its trees, or
+  as many as a quarter of the largest variety's if that's fewer, and always one, even if its share of
+  the room rounds to none. Only cover comes before that, so it may mix a row or take another pollen tree.
+- A backup never takes the spot of a variety's last tree.
 - If wanted trees are missing while spots are empty, the warning counts only as many as would fit.
   The order shows all that are short. An empty spot in a row that's given to another variety doesn't
   count, for the warning or the exit code.

@@ -50,6 +50,11 @@ at risk, if wanted trees were left out because the empty spots get no pollen, or
 tree of a wanted variety, new or existing. Each has its warning. Otherwise a plan gives 0. A mistake
 in the input gives 2, and output that couldn't be written gives 3.
 
+In a full orchard, pollen trees displace wanted ones. They displace a large variety rather than wipe
+out a small one, even if that mixes a row: a variety that's no more than a quarter the size of the
+largest should keep four fifths of its trees. The search may still miss. If it leaves a wanted variety
+with no tree at all, the report says so, as in `WARNING: the plan has no Cox.`
+
 In a cramped orchard where three varieties pollinate one another only in a ring, the plan may leave a
 tree uncovered that another layout would cover. It's reported like any other, with exit code 1.
 
@@ -159,6 +164,10 @@ These are only tested:
   whatever the table says, and that all of them are covered there if the table allows it.
 - That with backups too, every wanted tree is planted in such a block, and no spot is left empty
   where a missing tree would get pollen.
+- That in full blocks whose small varieties each have a suitable crab, those keep a tree and four
+  fifths of their share, with or without backups. Elsewhere the search may lose one that would fit.
+- That over 20 full blocks, a variety that can't be backed up loses at most a fifth more trees than
+  it does when it asks for no backup.
 - That a block of 20 rows of 100 with two suitable crabs has no tree at risk, and at most 40 crabs.
   Elsewhere the search may leave a tree at risk that another layout would back up, most often when
   the reach takes in only the next tree or two. In 100 orchards of eight spots, better layouts would

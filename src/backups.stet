@@ -25,17 +25,19 @@ pub fn has_avoidable_risk(layout: Draft) -> Bool {
 }
 
 // Lower is better.
-type Rank = (Int, Int, Score)
+type Rank = (Int, Int, Int, Score)
 
 // A wanted tree that gives way counts as one at risk, so that an empty spot is preferred to it.
 fn rank(before: Score, after: Score) -> Rank {
   added = (after.at_risk + after.short) - (before.at_risk + before.short)
-  (after.gaps, added * singles.weight(before, after), after)
+  (after.gaps, after.absent, added * singles.weight(before, after), after)
 }
 
-// Says whether a change left fewer trees at risk, at no cost in cover.
+// Says whether a change left fewer trees at risk, at no cost in cover or of a whole variety.
 pub fn is_gain(before: Score, after: Score) -> Bool {
-  after.at_risk < before.at_risk and after.cover() <= before.cover()
+  after.at_risk < before.at_risk
+    and after.cover() <= before.cover()
+    and after.absent <= before.absent
 }
 
 // Plants the backup that does most good around a tree at risk, if any is a gain.

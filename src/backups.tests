@@ -35,3 +35,8 @@ test "a backup gets a donor and a backup of its own" {
   marks = provided(insured(block([9], 16, varieties), :variety), "BA.......")
   expect marks.replace(".", "").bytes.sorted() == "ABCDE".bytes
 }
+
+test "a backup doesn't take the spot of a variety's last tree" {
+  varieties = [variety("A", 1, []), crab([0, 2]), variety("C", 1, [])]
+  expect provided(insured(block([3], 4, varieties), :tree), "BAC") == "BAC"
+}

@@ -10,7 +10,7 @@ const max_untidiness = 4
 // followed from each.
 const max_backup_ring = 10
 
-fn untidiness(layout: Draft, at: Size, tree: VarietyId?) -> Int {
+pub fn untidiness(layout: Draft, at: Size, tree: VarietyId?) -> Int {
   2 * layout.added_mixed_rows(at, tree) + layout.added_breaks(at, tree)
 }
 

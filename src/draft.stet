@@ -11,14 +11,16 @@ import ./targets { Target }
 // stops a backup from being traded for better counts.
 pub data Score {
   overdrawn: Int = 0,  // Uncovered trees beyond the draft's `max_uncovered`.
-  gaps: Int,           // Trees that have no donor, though some variety would suit them.
-  barren: Int,         // Trees beyond the target, of `:hopeless` varieties.
-  short: Int,          // Trees that are missing from the targets.
-  last_resorts: Int,   // Trees beyond the target, of `:last_resort` varieties.
-  strays: Int = 0,     // Trees outside their variety's given rows, beyond what those leave lacking.
-  extra: Int,          // Trees that nobody wanted.
-  unplanted: Int,      // Wanted trees that are missing, including those that there's no room for.
-  at_risk: Int = 0,    // See `Draft.risk_count`.
+  gaps: Int,  // Trees that have no donor, though some variety would suit them.
+  barren: Int,  // Trees beyond the target, of `:hopeless` varieties.
+  absent: Int = 0,  // Wanted varieties that have no tree.
+  crowded_out: Int = 0,  // Trees that are missing from the minimums.
+  short: Int,  // Trees that are missing from the targets.
+  last_resorts: Int,  // Trees beyond the target, of `:last_resort` varieties.
+  strays: Int = 0,  // Trees outside their variety's given rows, beyond what those leave lacking.
+  extra: Int,  // Trees that nobody wanted.
+  unplanted: Int,  // Wanted trees that are missing, including those that there's no room for.
+  at_risk: Int = 0,  // See `Draft.risk_count`.
   mixed_rows: Int,
   breaks: Int,  // Places along a row where one spot differs from the next.
 }
@@ -42,6 +44,7 @@ pub type Draft {
   pub readonly site: Frozen<Orchard>,
   pub readonly near: Frozen<Nearby>,
   pub readonly targets: List<Target>,
+  pub readonly minimums: List<Int>,      // For each variety.
   pub readonly needs: List<Need>,        // For each variety.
   pub readonly suits: List<List<Bool>>,  // By donor, and then by receiver.
   pub readonly trees: List<VarietyId?>,  // For each spot.
@@ -69,6 +72,7 @@ pub fn Draft.new(site: Orchard, max_uncovered: Int = orchard.max_spots) -> Draft
     site: Frozen.of(site),
     near: Frozen.of(Nearby(site)),
     targets: aims,
+    minimums: targets.minimums(aims),
     needs: wants,
     suits,
     trees: List.filled(site.spots.size, none),
@@ -135,13 +139,15 @@ fn Draft.adds_to_risk(self, at: Size) -> Bool {
 
 pub fn Draft.score(self) -> Score {
   var uncovered = @gaps, barren = 0, short = 0, last_resorts = 0, extra = 0, unplanted = 0
-  var strays = 0
+  var absent = 0, crowded_out = 0, strays = 0
   for variety, count in @counts {
     target = @targets[variety]
-    beyond = max(count - target.total(), 0)
+    beyond = max(count - max(target.total(), @minimums[variety]), 0)
     if @needs[variety] is :hopeless | :last_resort { uncovered += count }
     if @needs[variety] is :hopeless { barren += beyond }
     if @needs[variety] is :last_resort { last_resorts += beyond }
+    absent += Int(count == 0 and target.limit > 0)
+    crowded_out += max(@minimums[variety] - count, 0)
     short += max(target.total() - count, 0)
     strays += @strays_of(variety)
     extra += max(count - target.limit, 0)
@@ -152,6 +158,8 @@ pub fn Draft.score(self) -> Score {
     overdrawn: max(uncovered - @max_uncovered, 0),
     gaps: @gaps,
     barren,
+    absent,
+    crowded_out,
     short,
     last_resorts,
     strays,

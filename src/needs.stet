@@ -16,7 +16,11 @@ pub fn of(site: Orchard, suits: [List<Bool>], aims: [Target]) -> List<Need> {
   var dependents = List<VarietyId>()
   for id in reverse dead_ends(site, suits) {
     is_relied_on[id] = dependents.any(taker => suits[id][taker])
-    if is_relied_on[id] or aims[id].to_plant > 0 { dependents.push(id) }
+    if is_relied_on[id]
+        or aims[id].to_plant > 0
+        or (aims[id].existing == 0 and aims[id].limit > 0) {
+      dependents.push(id)
+    }
   }
 
   List.filled_by(suits.size, id => {

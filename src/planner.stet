@@ -7,6 +7,7 @@ import ./given
 import ./holdings
 import ./orchard { Orchard }
 import ./plan { Plan }
+import ./rescue
 import ./rows
 import ./singles
 import ./thinning
@@ -25,6 +26,7 @@ fn provide_pollen(edit layout: Draft, edit rng: random.Rng) {
   singles.close_gaps(edit layout, edit rng)
   thinning.thin(edit layout, max_stage_work, edit rng)
   balance.settle(edit layout)
+  rescue.small_varieties(edit layout, max_stage_work, edit rng)
   balance.regroup(edit layout, max_stage_work)
   balance.settle(edit layout)
 }
@@ -87,23 +89,25 @@ fn attempt(take layout: Draft, number: Int) -> Draft {
   layout
 }
 
-// Pollen comes first, then meeting every target, and then doing so with few donors that have no
-// pollen themselves. After that, a mixed row weighs as much as one wanted tree giving way to a
-// pollen tree, so that several rows aren't broken up to save a tree.
-fn faults(layout: Draft) -> (Int, Int, Bool, Int, Int) {
+// Pollen comes first, then keeping the small varieties, then meeting every target, and then doing
+// so with few donors that have no pollen themselves. After that, a mixed row weighs as much as one
+// wanted tree giving way to a pollen tree, so that several rows aren't broken up to save a tree.
+fn faults(layout: Draft) -> (Int, Int, Int, Int, Bool, Int, Int) {
   score = layout.score()
   is_short = score.short > 0
   last_resorts = if is_short { 0 } else { score.last_resorts }
   (
     score.gaps,
     score.barren,
+    score.absent,
+    score.crowded_out,
     is_short,
     last_resorts,
     score.short + score.extra + 2 * score.mixed_rows,
   )
 }
 
-const faultless = (0, 0, false, 0, 0)
+const faultless = (0, 0, 0, 0, false, 0, 0)
 
 // Returns the best of several attempts. A large orchard gets fewer of them.
 fn search(site: Orchard, attempts: Int) -> Draft {
@@ -119,11 +123,19 @@ fn search(site: Orchard, attempts: Int) -> Draft {
   best
 }
 
-// These outweigh any number of trees at risk: lack of cover, and wanted trees that are left out
-// while spots are empty.
-fn grave_faults(layout: Draft) -> (Int, Int, Int, Int, Int) {
+// These outweigh any number of trees at risk: lack of cover, a small variety that's crowded out,
+// and wanted trees that are left out while spots are empty.
+fn grave_faults(layout: Draft) -> (Int, Int, Int, Int, Int, Int, Int) {
   score = layout.score()
-  (score.overdrawn, score.gaps, score.barren, left_out(layout), score.last_resorts)
+  (
+    score.overdrawn,
+    score.gaps,
+    score.barren,
+    score.absent,
+    score.crowded_out,
+    left_out(layout),
+    score.last_resorts,
+  )
 }
 
 // Says whether `a` has fewer trees at risk than `b`, and not just for having fewer wanted trees.

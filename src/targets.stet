@@ -63,6 +63,16 @@ pub fn of(site: Orchard) -> List<Target> {
   })
 }
 
+// Returns the fewest trees that each variety should be left with. That's four fifths of its target,
+// but no more than a quarter of the largest target, so that it's the large ones that give way.
+pub fn minimums(aims: [Target]) -> List<Int> {
+  largest = aims.map(aim => aim.total()).max() else 0
+  aims.map(aim => {
+    kept = min(aim.total() - aim.total() / 5, largest.ceil_div(4))
+    if aim.limit > 0 { max(kept, 1) } else { 0 }
+  })
+}
+
 // Gives each request all that it asks for if there's room, and otherwise its share of the room.
 fn share(room: TreeCount, requests: [TreeCount]) -> List<Int> {
   claim result.size == requests.size and result.sum() == min(room, requests.sum())

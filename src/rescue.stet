@@ -1,0 +1,80 @@
+// Brings a small variety back up to its minimum after pollen trees have displaced it, at the cost
+// of the varieties that are above theirs.
+import random
+import ./balance
+import ./draft { Draft, Score }
+import ./orchard { VarietyId }
+import ./singles
+
+// Finding a new donor is slow, so it's only tried for this many spots.
+const max_new_donors = 20
+
+fn is_crowded_out(layout: Draft, variety: VarietyId) -> Bool {
+  layout.counts[variety] < layout.minimums[variety]
+}
+
+fn may_take(layout: Draft, at: Size, variety: VarietyId) -> Bool {
+  is_crowded_out(layout, variety)
+    and layout.allows(at, variety)
+    and (layout.trees[at] is not some(was) or layout.counts[was] > layout.minimums[was])
+}
+
+// Returns the spots that it may take. The tidiest come first, and of those, the largest variety's.
+fn spots_for(layout: Draft, variety: VarietyId) -> List<Size> {
+  List
+    .filled_by(layout.trees.size, at => Size(at))
+    .filter(at => may_take(layout, at, variety))
+    .sorted_by(at => {
+      rivals = layout.trees[at].map(was => layout.counts[was]) else 0
+      (balance.untidiness(layout, at, variety), -rivals)
+    })
+}
+
+fn try_taking(edit layout: Draft, at: Size, variety: VarietyId) -> Bool {
+  may_take(layout, at, variety) and layout.set_if_better(at, variety)
+}
+
+// Takes this spot if it has pollen, and then as many on each side of it as will follow.
+fn take_run(edit layout: Draft, start: Size, variety: VarietyId) {
+  if not try_taking(edit layout, start, variety) { return }
+  for side in 0..2 {
+    var at = start
+    while layout.sides(at)[side] is some(next) and try_taking(edit layout, next, variety) {
+      at = next
+    }
+  }
+}
+
+// Takes this spot and plants a donor for it, and then takes the spots around it.
+fn take_with_donor(edit layout: Draft, at: Size, variety: VarietyId, edit rng: random.Rng) {
+  if not may_take(layout, at, variety) { return }
+  before = layout.score()
+  mark = layout.mark()
+  layout.set(at, variety)
+  if layout.is_gap(at) { singles.close(edit layout, at, singles.max_chain, edit rng) }
+
+  // The new trees' own risk isn't held against them.
+  after = layout.score()
+  excused = Score { ..before, at_risk: before.at_risk + layout.mark() - mark }
+  if after >= before or after.gives_up_backups(excused) { return layout.undo_to(mark) }
+  for spot in layout.near.list(at).sorted_by(spot => balance.untidiness(layout, spot, variety)) {
+    take_run(edit layout, spot, variety)
+  }
+}
+
+pub fn small_varieties(edit layout: Draft, max_work: Int, edit rng: random.Rng) {
+  crowded =
+    List.filled_by(layout.counts.size, id => VarietyId(id)).filter(id => is_crowded_out(layout, id))
+  for variety in crowded {
+    start = layout.work
+    spots = spots_for(layout, variety)
+    for at in spots {
+      if layout.work - start > max_work / crowded.size { break }
+      take_run(edit layout, at, variety)
+    }
+
+    for at in rng.sample(spots, min(spots.size, max_new_donors)) {
+      take_with_donor(edit layout, at, variety, edit rng)
+    }
+  }
+}
