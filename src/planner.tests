@@ -406,3 +406,49 @@ test "in a full block, each small variety keeps a tree, and four fifths of its s
     expect order[id] >= 1 and 5 * order[id] >= 4 * share
   }
 }
+
+// The varieties of two fields that share none. Gala and Cox get no pollen themselves.
+fn two_fields(gala: Int, spartan: Int, cox: Int, bramley: Int, metres_of_reach: Int) -> Orchard {
+  varieties = [
+    variety("Gala", gala, [1, 2]),
+    variety("Spartan", spartan, []),
+    variety("Cox", cox, [1]),
+    variety("Bramley", bramley, []),
+    variety("Crab", 0, [3], is_pollen_only: true),
+  ]
+  samples.insured(block([], metres_of_reach, varieties), :tree)
+}
+
+test "a Bramley gets its second crab, though another field gains nothing from backups" {
+  var site = two_fields(gala: 0, spartan: 2, cox: 0, bramley: 1, metres_of_reach: 15)
+  site.add_row("1", 0, 0, 300, 1)
+  site.add_row("2", 500, 0, 300, 1, given: 1)
+  site.add_row("3", 17_500, 0, 300, 2)
+  site.add_row("4", 18_000, 0, 300, 1, given: 4)
+  site.spots[2].existing = 3
+  site.spots[3].existing = 4
+  made = lay_out(site)
+  expect made.cells[4] == :new(4) and made.standings[2].is_backed_up()
+}
+
+test "16 Bramleys get their second crab, though another field's given rows lack pollen" {
+  var site = two_fields(gala: 6, spartan: 7, cox: 6, bramley: 16, metres_of_reach: 10)
+  site.add_row("1", 0, 0, 200, 1, given: 0)
+  site.add_row("2", 1000, 0, 200, 3, given: 0)
+  site.add_row("3", 2000, 0, 200, 5)
+  site.add_row("4", 3000, 0, 200, 3)
+  site.add_row("5", 3500, 0, 200, 5)
+  site.add_row("6", 4500, 0, 200, 5, given: 2)
+  site.add_row("7", 20_000, 0, 200, 8)
+  site.add_row("8", 20_400, 0, 200, 8, given: 4)
+  site.add_row("9", 20_800, 0, 200, 8)
+  for edit spot in site.spots {
+    if spot.row is 6 | 8 { spot.existing = 3 }
+  }
+
+  made = lay_out(site)
+  expect made.order[4] == 2
+  for at, spot in site.spots {
+    if spot.existing == 3 { expect made.standings[at].is_backed_up() }
+  }
+}
