@@ -40,3 +40,14 @@ test "a backup doesn't take the spot of a variety's last tree" {
   varieties = [variety("A", 1, []), crab([0, 2]), variety("C", 1, [])]
   expect provided(insured(block([3], 4, varieties), :tree), "BAC") == "BAC"
 }
+
+test "work that's spent in vain on one field doesn't cost another its backup" {
+  varieties = [variety("A", 2, []), crab([0]), crab([3]), variety("D", 1, [])]
+  var site = block([4, 3], 2, varieties)
+  site.varieties[0].backup = :tree
+
+  // The first row's only spot for a backup has the donor of D.
+  var layout = drawn(site, "BACD BA."), rng = random.new(1)
+  provide(edit layout, 0, edit rng)
+  expect picture(site, layout.trees) == "BACD BAB"
+}

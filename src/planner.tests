@@ -452,3 +452,57 @@ test "16 Bramleys get their second crab, though another field's given rows lack 
     if spot.existing == 3 { expect made.standings[at].is_backed_up() }
   }
 }
+
+// A few short rows, far enough apart to make pollen scarce, with a sparse table.
+fn scanty(seed: Int) -> Orchard {
+  var rng = random.new(seed)
+  kinds = rng.between(2, 4)
+  varieties = List.filled_by(kinds, id => {
+    receivers = List.filled_by(kinds, other => Size(other)).filter(_ => rng.chance(0.35))
+    variety("V{id}", max(rng.between(-3, 6), 0), receivers)
+  })
+
+  var site = block([], rng.between(2, 8), varieties)
+  for row in 0..rng.between(2, 4) {
+    given = if rng.chance(0.3) { some(Size(rng.below(kinds))) } else { none }
+    site.add_row("{row + 1}", row * 400, 0, 200, rng.between(1, 4), given)
+  }
+
+  samples.insured(site, if rng.chance(0.5) { :tree } else { :variety })
+}
+
+// Adds a far field with varieties of its own. Its last two spots hold existing Bramleys, which have
+// one crab. The only spot for another is given to crabs, or else a wanted Malus is in the way.
+fn with_a_far_field(take site: Orchard, is_given: Bool) -> Orchard {
+  bramley = site.varieties.size
+  (crab, malus) = (bramley + 1, bramley + 2)
+  site.varieties += [
+    Variety { ..variety("Bramley", 2, []), backup: :tree },
+    variety("Crab", 0, [bramley], is_pollen_only: true),
+    variety("Malus", if is_given { 5 } else { 6 }, [], is_pollen_only: true),
+  ]
+  site.add_row("Spare", 50_000, 0, 50, 1, if is_given { some(crab) } else { none })
+  first = site.spots.size
+  site.add_row("Old", 50_050, -50, 10, 8)
+  for step, id in [malus, malus, malus, malus, malus, crab, bramley, bramley] {
+    site.spots[first + step].existing = id
+  }
+
+  site
+}
+
+test "a field gets its backups, whatever the rest of the orchard is like" {
+  set_time_limit(120s)
+  for seed in 0..200 {
+    other = if seed % 6 == 0 { samples.awkward_with_given_rows(seed) } else { scanty(seed) }
+    for is_given in [true, false] {
+      made = lay_out(with_a_far_field(other, is_given), attempts: 2)
+      trees = trees_of(made)
+
+      // The spot may be the only one that some wanted variety can have.
+      in_the_way = trees[other.spots.size]
+      if in_the_way is not none and trees.count(tree => tree == in_the_way) == 1 { continue }
+      expect made.standings.last_items(2).all(standing => standing.is_backed_up())
+    }
+  }
+}
