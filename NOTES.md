@@ -46,7 +46,7 @@ None.
 - Large varieties give way before small ones. Each variety should keep four fifths of its trees, or
   as many as a quarter of the largest variety's if that's fewer, and always one, even if its share of
   the room rounds to none. Only cover comes before that, so it may mix a row or take another pollen tree.
-- A backup never takes the spot of a variety's last tree.
+- A backup takes the spot of a variety's last tree only if that tree can stand elsewhere.
 - If wanted trees are missing while spots are empty, the warning counts only as many as would fit.
   The order shows all that are short. An empty spot in a row that's given to another variety doesn't
   count, for the warning or the exit code.
@@ -59,6 +59,8 @@ None.
   which variety's trees give way to pollen trees.
 - No extra tree is ordered as a backup if it would go uncovered itself, or if as many trees would be
   at risk with it as without, counting itself.
+- A field doesn't lose its backups because another field's are in vain. But while spots are empty
+  anywhere, a backup must save more trees than it leaves out.
 - If the plan with no backups already has them all, it's kept as it is.
 - The words of `--backup` are in small letters. Only the sheet's may be in capitals. A pollen-only
   variety's cell is checked like any other, and then has no effect.

@@ -168,6 +168,7 @@ These are only tested:
   fifths of their share, with or without backups. Elsewhere the search may lose one that would fit.
 - That over 20 full blocks, a variety that can't be backed up loses at most a fifth more trees than
   it does when it asks for no backup.
+- That a far field with a spot for its backup gets it, beside each of 200 drawn orchards.
 - That a block of 20 rows of 100 with two suitable crabs has no tree at risk, and at most 40 crabs.
   Elsewhere the search may leave a tree at risk that another layout would back up, most often when
   the reach takes in only the next tree or two. In 100 orchards of eight spots, better layouts would

@@ -3,7 +3,11 @@
 import random
 import ./draft { Draft, Score }
 import ./orchard { VarietyId }
+import ./rescue
 import ./singles { Candidate, max_chain }
+
+// A variety's last tree only gives way to a backup if this much work finds it another spot.
+const max_rescue_work = 1_000_000
 
 // What a backup would lack itself. They are tried in this order.
 type Lack = nothing | backup | donor
@@ -41,7 +45,7 @@ pub fn is_gain(before: Score, after: Score) -> Bool {
 }
 
 // Plants the backup that does most good around a tree at risk, if any is a gain.
-fn back_up(edit layout: Draft, at: Size, chain: Int, edit rng: random.Rng) -> Bool {
+pub fn back_up(edit layout: Draft, at: Size, chain: Int, edit rng: random.Rng) -> Bool {
   receiver = layout.trees[at]
   before = layout.score()
   mark = layout.mark()
@@ -71,6 +75,10 @@ fn back_up(edit layout: Draft, at: Size, chain: Int, edit rng: random.Rng) -> Bo
       }
     }
 
+    if layout.score().absent > before.absent {
+      rescue.small_varieties(edit layout, max_rescue_work, edit rng)
+    }
+
     is_backed_up = layout.trees[at] == receiver and lack_at(layout, at) is :nothing
     if is_backed_up and is_gain(before, layout.score()) { return true }
     layout.undo_to(mark)
@@ -79,18 +87,24 @@ fn back_up(edit layout: Draft, at: Size, chain: Int, edit rng: random.Rng) -> Bo
   false
 }
 
-// Works across the orchard once. It gives up on a variety after `max_work` in vain, as a backup
-// that can't be had for one of its trees often can't for any.
-pub fn provide(edit layout: Draft, max_work: Int, edit rng: random.Rng) {
-  var work_in_vain = List.filled(layout.counts.size, 0)
+// Works across the orchard once, and tries `attend` on each tree at risk. Where that fails, it
+// often does all around, so after `max_work` in vain it passes over the same variety within reach.
+pub fn each_at_risk(edit layout: Draft, max_work: Int, attend: fn(edit Draft, Size) -> Bool) {
+  var work_in_vain = 0, is_passed_over = List.filled(layout.trees.size, false)
   for row in layout.site.rows.sorted_by(row => (row.x, row.y)) {
     for at in row.first..row.end() {
-      variety = layout.trees[at] else continue
-      if not layout.is_at_risk(at) or work_in_vain[variety] > max_work { continue }
+      if not layout.is_at_risk(at) or is_passed_over[at] { continue }
       start = layout.work
-      if not back_up(edit layout, at, max_chain, edit rng) {
-        work_in_vain[variety] += layout.work - start
+      if attend(edit layout, at) { continue }
+      work_in_vain += layout.work - start
+      if work_in_vain <= max_work { continue }
+      for spot in layout.near.list(at) {
+        if layout.trees[spot] == layout.trees[at] { is_passed_over[spot] = true }
       }
     }
   }
+}
+
+pub fn provide(edit layout: Draft, max_work: Int, edit rng: random.Rng) {
+  each_at_risk(edit layout, max_work, (edit now, at) => back_up(edit now, at, max_chain, edit rng))
 }

@@ -36,9 +36,12 @@ test "a backup gets a donor and a backup of its own" {
   expect marks.replace(".", "").bytes.sorted() == "ABCDE".bytes
 }
 
-test "a backup doesn't take the spot of a variety's last tree" {
+test "a backup takes the spot of a variety's last tree only if that can stand elsewhere" {
   varieties = [variety("A", 1, []), crab([0, 2]), variety("C", 1, [])]
   expect provided(insured(block([3], 4, varieties), :tree), "BAC") == "BAC"
+
+  roomier = block([3, 1], 2, [variety("A", 1, []), crab([0]), Variety { ..crab([]), wanted: 1 }])
+  expect provided(insured(roomier, :tree), "BAC .") == "BAB C"
 }
 
 test "work that's spent in vain on one field doesn't cost another its backup" {

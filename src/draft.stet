@@ -44,12 +44,13 @@ pub type Draft {
   pub readonly site: Frozen<Orchard>,
   pub readonly near: Frozen<Nearby>,
   pub readonly targets: List<Target>,
-  pub readonly minimums: List<Int>,      // For each variety.
-  pub readonly needs: List<Need>,        // For each variety.
+  pub readonly minimums: List<Int>,  // For each variety.
+  pub readonly needs: List<Need>,  // For each variety.
   pub readonly suits: List<List<Bool>>,  // By donor, and then by receiver.
   pub readonly trees: List<VarietyId?>,  // For each spot.
-  pub readonly counts: List<Int>,        // For each variety.
-  pub readonly work: Int = 0,            // Roughly how many steps were taken. It bounds the search.
+  pub readonly counts: List<Int>,  // For each variety.
+  pub readonly work: Int = 0,  // Roughly how many steps were taken. It bounds the search.
+  pub readonly empty_count: Int,  // Outside the given rows, which are no room for another variety.
   max_uncovered: Int,
   is_beyond_backup: List<Bool>,           // For each variety.
   given_counts: List<Int>,                // For each variety, its new trees in given rows.
@@ -77,6 +78,7 @@ pub fn Draft.new(site: Orchard, max_uncovered: Int = orchard.max_spots) -> Draft
     suits,
     trees: List.filled(site.spots.size, none),
     counts: List.filled(kinds, 0),
+    empty_count: site.spots.count(spot => spot.given is none),
     max_uncovered,
     is_beyond_backup: needs.beyond_backup(site, suits, wants),
     given_counts: List.filled(kinds, 0),
@@ -230,6 +232,8 @@ fn Draft.put(edit self, at: Size, tree: VarietyId?) {
   if @is_free(at) and @site.spots[at].given is some(variety) {
     @given_counts[variety] += if tree is none { -1 } else { 1 }
   }
+
+  if @site.spots[at].given is none { @empty_count += Int(tree is none) - Int(was is none) }
 
   @gaps -= Int(@is_gap(at))
   @trees[at] = tree

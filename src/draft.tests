@@ -36,6 +36,7 @@ test "the running score matches a recount, and undoing restores it" (seed: u32) 
     .count(at => trees[at] is some(id) and draft.needs[id] is :coverable)
   rows = site.rows.map(row => copy trees[row.first..row.end()])
   expect draft.score().gaps == gaps
+  expect draft.empty_count == trees.count(tree => tree is none)
   expect draft.score().mixed_rows
     == rows.count(row => Set.of(row.filter_map(tree => tree)).size > 1)
   expect draft.score().breaks == rows.sum(row => row.chunks_by(tree => tree).size - 1)

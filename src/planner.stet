@@ -35,7 +35,7 @@ fn provide_pollen(edit layout: Draft, edit rng: random.Rng) {
 // they are planted again and provided for in their turn.
 fn mend(edit layout: Draft, edit rng: random.Rng) {
   provide_pollen(edit layout, edit rng)
-  while layout.score().short > 0 and empty_count(layout) > 0 {
+  while layout.score().short > 0 and layout.empty_count > 0 {
     before = layout.score()
     mark = layout.mark()
     balance.plant_missing(edit layout)
@@ -46,37 +46,71 @@ fn mend(edit layout: Draft, edit rng: random.Rng) {
   }
 }
 
-// It leaves out the given rows, as they're no room for another variety.
-fn empty_count(layout: Draft) -> Int {
-  var count = 0
-  for at, tree in layout.trees {
-    if tree is none and layout.site.spots[at].given is none { count += 1 }
-  }
+// How many wanted trees are missing, of those that the empty spots would hold.
+fn left_out(layout: Draft) -> Int { min(layout.score().unplanted, layout.empty_count) }
 
-  count
+// How a layout stood before some backups were added.
+data Baseline { mark: Size, score: Score, left_out: Int, empty: Int }
+
+fn baseline_of(layout: Draft) -> Baseline {
+  Baseline {
+    mark: layout.mark(),
+    score: layout.score(),
+    left_out: left_out(layout),
+    empty: layout.empty_count,
+  }
 }
 
-// How many wanted trees are missing, of those that the empty spots would hold.
-fn left_out(layout: Draft) -> Int { min(layout.score().unplanted, empty_count(layout)) }
+// Says whether fewer trees are at risk. Those that have been dropped count as still at risk, or
+// dropping them would pass for a gain.
+fn has_gained(layout: Draft, before: Baseline) -> Bool {
+  var after = layout.score()
+  if left_out(layout) > before.left_out {
+    after.at_risk += max(left_out(layout) - before.left_out, layout.empty_count - before.empty)
+  }
+
+  backups.is_gain(before.score, after)
+}
 
 // Adds backups, and mends what they displace, for as long as that leaves fewer trees at risk.
 fn insure(edit layout: Draft, edit rng: random.Rng) {
   while layout.score().at_risk > 0 {
-    before = layout.score()
-    was_left_out = left_out(layout)
-    was_empty = empty_count(layout)
-    mark = layout.mark()
+    before = baseline_of(layout)
     backups.provide(edit layout, max_stage_work, edit rng)
     mend(edit layout, edit rng)
-
-    // Trees that have been dropped count as still at risk, or dropping them would pass for a gain.
-    var after = layout.score()
-    if left_out(layout) > was_left_out {
-      after.at_risk += max(left_out(layout) - was_left_out, empty_count(layout) - was_empty)
-    }
-
-    if not backups.is_gain(before, after) { return layout.undo_to(mark) }
+    if not has_gained(layout, before) { return layout.undo_to(before.mark) }
   }
+}
+
+// Gives one tree a backup. If that displaces a wanted tree, it's mended and judged as in `insure`,
+// or else undone if there's no work left for that. Mending passes over every spot many times.
+fn insure_one(edit layout: Draft, at: Size, edit work_left: Int, edit rng: random.Rng) -> Bool {
+  before = baseline_of(layout)
+  if not backups.back_up(edit layout, at, singles.max_chain, edit rng) { return false }
+  if layout.score().unplanted <= before.score.unplanted { return true }
+
+  if work_left > 0 {
+    start = layout.work
+    mend(edit layout, edit rng)
+    work_left -= layout.work - start + 100 * layout.trees.size
+    if has_gained(layout, before) or layout.score().cover() < before.score.cover() { return true }
+  }
+
+  layout.undo_to(before.mark)
+  false
+}
+
+// `insure` keeps or undoes the whole orchard's backups together, so one field can lose its own
+// through a fault in another. This judges each by itself.
+fn insure_singly(edit layout: Draft, edit rng: random.Rng) {
+  mark = layout.mark()
+  var work_left = max_stage_work
+  backups.each_at_risk(
+    edit layout,
+    max_stage_work,
+    (edit now, at) => insure_one(edit now, at, edit work_left, edit rng),
+  )
+  if layout.mark() > mark { balance.settle(edit layout) }
 }
 
 fn attempt(take layout: Draft, number: Int) -> Draft {
@@ -175,6 +209,7 @@ fn search_with_backups(site: Orchard, plain: Plan, attempts: Int) -> Draft {
     if is_better_insured(layout, best) { best = layout }
   }
 
+  insure_singly(edit best, edit rng)
   best
 }
 
