@@ -3,6 +3,7 @@
 import ./nearby { Nearby }
 import ./needs { Need }
 import ./orchard { Orchard, VarietyId }
+import ./recent { Recent }
 import ./risks { Risks }
 import ./targets { Target }
 
@@ -52,6 +53,7 @@ pub type Draft {
   pub readonly work: Int = 0,  // Roughly how many steps were taken. It bounds the search.
   pub readonly empty_count: Int,  // Outside the given rows, which are no room for another variety.
   max_uncovered: Int,
+  recent: Recent,
   is_beyond_backup: List<Bool>,           // For each variety.
   given_counts: List<Int>,                // For each variety, its new trees in given rows.
   donors: List<Int>,                      // For each spot, how many donors its tree has.
@@ -80,6 +82,7 @@ pub fn Draft.new(site: Orchard, max_uncovered: Int = orchard.max_spots) -> Draft
     counts: List.filled(kinds, 0),
     empty_count: site.spots.count(spot => spot.given is none),
     max_uncovered,
+    recent: Recent(site.spots.size),
     is_beyond_backup: needs.beyond_backup(site, suits, wants),
     given_counts: List.filled(kinds, 0),
     donors: List.filled(site.spots.size, 0),
@@ -243,31 +246,32 @@ fn Draft.put(edit self, at: Size, tree: VarietyId?) {
 
 // Brings the donor counts up to date, at a spot whose tree has changed and all around it.
 fn Draft.recount_donors(edit self, at: Size, was: VarietyId?, tree: VarietyId?) {
-  var own = 0, steps = 50 + @counts.size
-  near = copy @near
-  near.each(at, spot => {
-    steps += 1
-    neighbour = @trees[spot] else return
-    var change = 0
-    if was is some(variety) { change -= Int(@suits[variety][neighbour]) }
-    if tree is some(variety) {
-      change += Int(@suits[variety][neighbour])
-      own += Int(@suits[neighbour][variety])
+  if edit @risks is some(tracked) { tracked.reset(at, tree) }
+  var own = 0
+  @recent.fetch(@near, at)
+  spots = @recent.list(at)
+  for spot in spots {
+    neighbour = @trees[spot] else continue
+    loses = was is some(variety) and @suits[variety][neighbour]
+    gains = tree is some(variety) and @suits[variety][neighbour]
+    gives = tree is some(variety) and @suits[neighbour][variety]
+    own += Int(gives)
+    if loses != gains {
+      had = @donors[spot]
+      @donors[spot] += Int(gains) - Int(loses)
+      if @needs[neighbour] is :coverable { @gaps += Int(@donors[spot] == 0) - Int(had == 0) }
     }
 
-    if change != 0 {
-      @gaps -= Int(@is_gap(spot))
-      @donors[spot] += change
-      @gaps += Int(@is_gap(spot))
+    if edit @risks is some(tracked) {
+      if loses and was is some(variety) { tracked.add_donor(spot, variety, -1) }
+      if gains and tree is some(variety) { tracked.add_donor(spot, variety, 1) }
+      if gives { tracked.add_donor(at, neighbour, 1) }
     }
-  })
+  }
 
   @donors[at] = own
-  @work += steps
-  if edit @risks is some(tracked) {
-    tracked.update(near, @suits, @trees, at, was)
-    @work += steps
-  }
+  steps = 50 + @counts.size + spots.size
+  @work += if @risks is none { steps } else { 2 * steps }
 }
 
 // Returns how the number of breaks would change if this spot held this tree.

@@ -101,18 +101,6 @@ fn Line.members_near(self, centre: Spot, reach: Length) -> (Size, Size) {
   (first, end)
 }
 
-// Visits the spots that `list` returns, without making a list, for the search's innermost loop.
-pub fn Nearby.each(self, at: Size, visit: fn(Size)) {
-  centre = @spots[at]
-  (first_line, end_line) = @lines_near(centre)
-  for line in @lines[first_line..end_line] {
-    (first, end) = line.members_near(centre, @reach)
-    for member in line.members[first..end] {
-      if member.spot != at { visit(member.spot) }
-    }
-  }
-}
-
 pub spec fn is_neighbour(spots: [Spot], reach: Int, spot: Int, at: Int) -> Bool {
   spot != at
     and 0 <= spot < spots.size

@@ -1,5 +1,4 @@
 // Keeps track of which trees in a draft are at risk, as its trees are changed.
-import ./nearby { Nearby }
 import ./orchard { Backup, Orchard, VarietyId }
 
 // One tree's donors. The sums are of their varieties' ids, which shows whether they're all of one
@@ -44,29 +43,13 @@ pub fn Risks.would_end(self, at: Size, donor: VarietyId) -> Bool {
   tally.backup is :tree or tally.sum != tally.donors * donor
 }
 
-// Takes in that the tree at `at` has changed from `was`. `suits` is by donor, and then by receiver.
-pub fn Risks.update(
-  edit self,
-  near: Nearby,
-  suits: [List<Bool>],
-  trees: [VarietyId?],
-  at: Size,
-  was: VarietyId?,
-) {
-  tree = trees[at]
-  var own = Tally { backup: tree.map(variety => @backups[variety]) else :unneeded }
-  near.each(at, spot => {
-    neighbour = trees[spot] else return
-    if tree is some(variety) and suits[neighbour][variety] { own.add(neighbour, 1) }
-    if was is some(variety) and suits[variety][neighbour] { @add_donor(spot, variety, -1) }
-    if tree is some(variety) and suits[variety][neighbour] { @add_donor(spot, variety, 1) }
-  })
-
-  @count += Int(own.is_at_risk()) - Int(@has(at))
-  @tallies[at] = own
+// Takes in that the tree at `at` has changed. It has no donors until they're added.
+pub fn Risks.reset(edit self, at: Size, tree: VarietyId?) {
+  @count -= Int(@has(at))
+  @tallies[at] = Tally { backup: tree.map(variety => @backups[variety]) else :unneeded }
 }
 
-fn Risks.add_donor(edit self, at: Size, variety: VarietyId, amount: Int) {
+pub fn Risks.add_donor(edit self, at: Size, variety: VarietyId, amount: Int) {
   @count -= Int(@has(at))
   @tallies[at].add(variety, amount)
   @count += Int(@has(at))
