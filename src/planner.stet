@@ -17,6 +17,7 @@ import ./waste
 const max_attempts = 40
 const max_stage_work = 500_000_000
 const max_retry_work = 500_000_000
+const max_final_work = 2_000_000_000
 
 // How many gaps a mixed row is worth depends on the orchard, so the attempts take turns with these.
 const mixed_row_costs = [2, 10, 0, 50]
@@ -72,9 +73,11 @@ fn has_gained(layout: Draft, before: Baseline) -> Bool {
   backups.is_gain(before.score, after)
 }
 
-// Adds backups, and mends what they displace, for as long as that leaves fewer trees at risk.
-fn insure(edit layout: Draft, edit rng: random.Rng) {
-  while layout.score().at_risk > 0 {
+// Adds backups, and mends what they displace, for as long as that leaves fewer trees at risk. In a
+// large orchard each round may gain a tree or two, so none is begun after `max_work`.
+fn insure(edit layout: Draft, max_work: Int, edit rng: random.Rng) {
+  start = layout.work
+  while layout.score().at_risk > 0 and layout.work - start <= max_work {
     before = baseline_of(layout)
     backups.provide(edit layout, max_stage_work, edit rng)
     mend(edit layout, edit rng)
@@ -119,7 +122,7 @@ fn attempt(take layout: Draft, number: Int) -> Draft {
   given.fill(edit layout)
   rows.assign(edit layout, mixed_row_cost, max_stage_work, edit rng)
   mend(edit layout, edit rng)
-  insure(edit layout, edit rng)
+  insure(edit layout, max_stage_work, edit rng)
   layout
 }
 
@@ -198,7 +201,7 @@ fn search_with_backups(site: Orchard, plain: Plan, attempts: Int) -> Draft {
 
   // Starting again would only shuffle a plan that has every backup that it can have.
   is_worth_retrying = backups.has_avoidable_risk(best)
-  insure(edit best, edit rng)
+  insure(edit best, max_stage_work, edit rng)
 
   var work = 0
   for number in 0..attempts {
@@ -209,6 +212,8 @@ fn search_with_backups(site: Orchard, plain: Plan, attempts: Int) -> Draft {
     if is_better_insured(layout, best) { best = layout }
   }
 
+  // Only the best attempt is worth the many rounds that a large orchard can use.
+  if is_worth_retrying { insure(edit best, max_final_work, edit rng) }
   insure_singly(edit best, edit rng)
   best
 }
