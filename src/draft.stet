@@ -116,6 +116,12 @@ pub fn Draft.would_back_up(self, at: Size, donor: VarietyId) -> Bool {
   @trees[at] is some(receiver) and @suits[donor][receiver] and @risks?.would_end(at, donor) == true
 }
 
+// Says whether a tree of this variety within reach would cover or back up the one at `at`.
+pub fn Draft.is_in_want_of(self, at: Size, donor: VarietyId) -> Bool {
+  if @is_at_risk(at) { return @would_back_up(at, donor) }
+  @is_gap(at) and @trees[at] is some(receiver) and @suits[donor][receiver]
+}
+
 // Counting these keeps a variety's pollen trees in the rows that were given to it, where they can
 // be.
 fn Draft.strays_of(self, variety: VarietyId) -> Int {

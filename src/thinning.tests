@@ -22,3 +22,8 @@ test "a pollen tree that's a backup isn't thinned out" {
   expect thinned(site, "BAAB").count("B") == 1
   expect thinned(samples.insured(site, :tree), "BAAB").count("B") == 2
 }
+
+test "backups are moved into place, so that six pollen trees become four" {
+  site = block([10], 4, [variety("A", 10, []), variety("B", 0, [0], is_pollen_only: true)])
+  expect thinned(samples.insured(site, :tree), "BBABBAABAB").count("B") == 4
+}
