@@ -172,12 +172,12 @@ These are only tested:
 - That a block of 20 rows of 100 with two suitable crabs has no tree at risk, and at most 40 crabs.
   Elsewhere the search may leave a tree at risk that another layout would back up, most often when
   the reach takes in only the next tree or two. In 100 orchards of eight spots, better layouts would
-  have 17 fewer at risk in all, and a test fails if that grows.
+  have 15 fewer at risk in all, and a test fails if that grows.
 - How good the layout is. The search may miss the one with the fewest pollen trees or mixed rows, or
   the most wanted trees. In a cramped orchard, or where three varieties pollinate one another only in
   a ring, it may miss one that covers every tree. A test compares it with every possible layout of
   400 orchards of eight spots, and fails if it does worse than it does today. Across them all, better
-  layouts would cover no more trees, but could plant 9 more wanted ones, save 21 extra ones or keep
+  layouts would cover no more trees, but could plant 8 more wanted ones, save 20 extra ones or keep
   3 more rows whole.
 
 Indexes and arithmetic that aren't proved safe are checked as the program runs. Nothing proves that

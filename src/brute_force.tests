@@ -167,8 +167,8 @@ test "in 400 cramped orchards, the search falls no further short of the best tha
 
   // These are the search's own figures, with no slack. When it improves, lower them to match.
   expect total.uncovered == 0
-  expect total.short <= 9
-  expect total.extra <= 21
+  expect total.short <= 8
+  expect total.extra <= 20
   expect total.mixed_rows <= 3
 }
 
@@ -227,7 +227,7 @@ test "in 100 cramped orchards, the search leaves no more trees needlessly at ris
   }
 
   // This is the search's own figure, with no slack. When it improves, lower it to match.
-  expect total <= 17
+  expect total <= 15
 }
 
 // One row is given away. Returns none unless it has more free spots than its variety lacks, which
