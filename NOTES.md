@@ -11,8 +11,8 @@ None.
 4. My existing trees stay where they are, and I'm never sold one of them again.
 5. Every tree that's left without pollen is pointed out to me.
 6. I'm not sold a tree beyond my wanted counts unless, without it, some tree would be uncovered or
-   would go from backed up to at risk. A variety *lacks* its wanted count less its existing trees.
-   Those in its given rows needn't be needed, unless the rows hold more new trees than it lacked.
+   would go from backed up to at risk. That doesn't apply to the trees in a variety's given rows,
+   unless those hold more new trees than it *lacked*: its wanted count less its existing trees.
 7. No plan rests on a bloom of more than 30 days.
 8. If my folder has something whose name begins with "existing", either my existing.csv is read or
    I'm told why there's no plan.
@@ -43,10 +43,10 @@ None.
 - A variety's extra trees go in its given rows where they can, and else another donor is preferred.
 - A pollen tree takes a planting spot, so in a full orchard it displaces a wanted tree. The order
   shows both, as "extra" and "short".
-- Large varieties give way before small ones. Each variety should keep four fifths of its trees, or
-  as many as a quarter of the largest variety's if that's fewer, and always one, even if its share of
-  the room rounds to none. Only cover comes before that, so it may mix a row or take another pollen tree.
-- A backup takes the spot of a variety's last tree only if that tree can stand elsewhere.
+- Large varieties give way before small ones. Each variety should keep four fifths of its share, or
+  as many as a quarter of the largest share if that's fewer, and at least one tree even if its share
+  rounds to none. That may mix a row, or take another pollen tree. Cover comes before it.
+- A backup may take a variety below that if its trees can stand nowhere else, but never to none.
 - If wanted trees are missing while spots are empty, the warning counts only as many as would fit.
   The order shows all that are short. An empty spot in a row that's given to another variety doesn't
   count, for the warning or the exit code.

@@ -66,8 +66,8 @@ variety never needs a backup.
 
 Cover comes first, and then having few trees at risk. Backups come from the choice of whole rows
 where they can, and else from single pollen trees, which may displace wanted ones. A wanted tree is
-never left out just because it would be at risk. A solid block of 2,000 spots that takes 15 crabs
-with no backup takes about 30 with one.
+never left out just because it would be at risk, and being at risk doesn't decide which variety gives
+way. A solid block of 2,000 spots that takes 15 crabs with no backup takes about 30 with one.
 
 If some variety needs a backup, the report counts the trees that are backed up, and warns of any at
 risk. The grid marks those with `?`, and the weakest spots list each with what it depends on.
@@ -108,9 +108,15 @@ A bloom may last up to 30 days, counting its first and last. A longer one is ref
 to be a mistyped month. If yours really is longer, give its main 30 days. A season whose dates span
 more than 183 days is refused too. Other mistyped dates can't be detected, so check them yourself.
 
-An orchard can have a million spots, which takes about half a minute at the default reach. A few
-thousand take a second or two. The time grows with the number of spots within reach of each. With
-backups, a few thousand take about five seconds, and a million a minute or two.
+An orchard can have a million spots. These times were measured on one core, at the default reach, and
+they grow with the number of spots within reach of each. Backups take longest where the pollen trees
+need pollen trees of their own, or where many trees can't be backed up.
+
+| Spots | With no backup | With backups |
+|-|-|-|
+| 4,000 | a second or two | 3 to 15 seconds |
+| 50,000 | a few seconds | up to about 25 seconds |
+| 1,000,000 | 7 to 15 seconds | half a minute to three minutes |
 
 ## What's proved, and what's tested
 These are proved of every plan, whatever layout the search proposes:
@@ -152,7 +158,7 @@ These are only tested:
 - Reading the files, printing the report, and the exit code. On random orchards, a script reads back
   the summary, the warnings, the map and its marks, the planting list, the order and its notes, and
   the weakest spots, and checks them against the input files. That includes pointing out every tree
-  at risk.
+  at risk, and every wanted variety that the plan has none of.
 - That a folder with anything whose name begins with "existing" gets no plan unless its existing.csv
   was read.
 - That extra trees aren't ordered just to pollinate one another, that a spot is left empty only if
@@ -168,7 +174,10 @@ These are only tested:
   fifths of their share, with or without backups. Elsewhere the search may lose one that would fit.
 - That over 20 full blocks, a variety that can't be backed up loses at most a fifth more trees than
   it does when it asks for no backup.
-- That a far field with a spot for its backup gets it, beside each of 200 drawn orchards.
+- That a far field gets its backup beside each of 200 drawn orchards, unless the spot for it holds a
+  variety's only tree.
+- That backups for 50,000 spots take at most 20 times as long as no backup, in one hard case. The
+  scripts in slow/ try other tables and a million spots, and are run by hand.
 - That a block of 20 rows of 100 with two suitable crabs has no tree at risk, and at most 40 crabs.
   Elsewhere the search may leave a tree at risk that another layout would back up, most often when
   the reach takes in only the next tree or two. In 100 orchards of eight spots, better layouts would
