@@ -46,6 +46,7 @@ fn usable_count(made: Plan) -> Int {
   missing = shortfalls(made)
   var count = 0
   for at, spot in made.site.spots {
+    // The prover can find this itself, but it shows why the claim holds.
     invariant count >= 0 and (count > 0) == any earlier in 0..at { is_usable(made, earlier) }
 
     if spot.given is some(id) and missing[id] <= 0 { continue }
