@@ -1,9 +1,10 @@
 // Puts in single pollen trees as backups for the trees that are at risk. This is the only stage
 // that accepts worse counts for less risk, and only for a tree that it really backs up.
 import random
-import ./draft { Draft, Score }
+import ./draft { Draft }
 import ./orchard { VarietyId }
 import ./rescue
+import ./scoring { Score }
 import ./singles { Candidate, max_chain }
 
 // A variety's last tree only gives way to a backup if this much work finds it another spot.
@@ -35,13 +36,6 @@ type Rank = (Int, Int, Int, Score)
 fn rank(before: Score, after: Score) -> Rank {
   added = (after.at_risk + after.short) - (before.at_risk + before.short)
   (after.gaps, after.absent, added * singles.weight(before, after), after)
-}
-
-// Says whether a change left fewer trees at risk, at no cost in cover or of a whole variety.
-pub fn is_gain(before: Score, after: Score) -> Bool {
-  after.at_risk < before.at_risk
-    and after.cover() <= before.cover()
-    and after.absent <= before.absent
 }
 
 // Plants the backup that does most good around a tree at risk, if any is a gain.
@@ -80,7 +74,7 @@ pub fn back_up(edit layout: Draft, at: Size, chain: Int, edit rng: random.Rng) -
     }
 
     is_backed_up = layout.trees[at] == receiver and lack_at(layout, at) is :nothing
-    if is_backed_up and is_gain(before, layout.score()) { return true }
+    if is_backed_up and scoring.is_backup_gain(layout.score(), before) { return true }
     layout.undo_to(mark)
   }
 

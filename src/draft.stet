@@ -5,39 +5,8 @@ import ./needs { Need }
 import ./orchard { Orchard, VarietyId }
 import ./recent { Recent }
 import ./risks { Risks }
+import ./scoring { Outcome, Score }
 import ./targets { Target }
-
-// Lower is better, and an earlier field outweighs all of the later ones. `at_risk` comes after the
-// counts, or the search would lower it by leaving wanted trees out. `gives_up_backups` is what
-// stops a backup from being traded for better counts.
-pub data Score {
-  overdrawn: Int = 0,  // Uncovered trees beyond the draft's `max_uncovered`.
-  gaps: Int,  // Trees that have no donor, though some variety would suit them.
-  barren: Int,  // Trees beyond the target, of `:hopeless` varieties.
-  absent: Int = 0,  // Wanted varieties that have no tree.
-  crowded_out: Int = 0,  // Trees that are missing from the minimums.
-  short: Int,  // Trees that are missing from the targets.
-  last_resorts: Int,  // Trees beyond the target, of `:last_resort` varieties.
-  strays: Int = 0,  // Trees outside their variety's given rows, beyond what those leave lacking.
-  extra: Int,  // Trees that nobody wanted.
-  unplanted: Int,  // Wanted trees that are missing, including those that there's no room for.
-  at_risk: Int = 0,  // See `Draft.risk_count`.
-  mixed_rows: Int,
-  breaks: Int,  // Places along a row where one spot differs from the next.
-}
-
-pub Score is Ordered
-
-// The fields that count trees with no pollen.
-pub fn Score.cover(self) -> (Int, Int, Int, Int) { (@overdrawn, @gaps, @barren, @last_resorts) }
-
-// Says whether a change put more trees at risk than it added to the orchard, and not for cover.
-pub fn Score.gives_up_backups(self, before: Score) -> Bool {
-  added = (@extra - @unplanted) - (before.extra - before.unplanted)
-  @at_risk - before.at_risk > max(added, 0) and @cover() >= before.cover()
-}
-
-pub fn Score.beats(self, before: Score) -> Bool { self < before and not @gives_up_backups(before) }
 
 data Change { spot: Size, was: VarietyId? }
 
@@ -181,6 +150,8 @@ pub fn Draft.score(self) -> Score {
     breaks: @breaks,
   }
 }
+
+pub fn Draft.outcome(self) -> Outcome { Outcome { score: @score(), empty_count: @empty_count } }
 
 // Returns the spots on either side of this one in its row.
 pub fn Draft.sides(self, at: Size) -> [Size?; 2] {

@@ -2,13 +2,14 @@
 import random
 import ./backups
 import ./balance
-import ./draft { Draft, Score }
+import ./draft { Draft }
 import ./given
 import ./holdings
 import ./orchard { Orchard }
 import ./plan { Plan }
 import ./rescue
 import ./rows
+import ./scoring
 import ./singles
 import ./thinning
 import ./waste
@@ -47,48 +48,26 @@ fn mend(edit layout: Draft, edit rng: random.Rng) {
   }
 }
 
-// How many wanted trees are missing, of those that the empty spots would hold.
-fn left_out(layout: Draft) -> Int { min(layout.score().unplanted, layout.empty_count) }
-
-// How a layout stood before some backups were added.
-data Baseline { mark: Size, score: Score, left_out: Int, empty: Int }
-
-fn baseline_of(layout: Draft) -> Baseline {
-  Baseline {
-    mark: layout.mark(),
-    score: layout.score(),
-    left_out: left_out(layout),
-    empty: layout.empty_count,
-  }
-}
-
-// Says whether fewer trees are at risk. Those that have been dropped count as still at risk, or
-// dropping them would pass for a gain.
-fn has_gained(layout: Draft, before: Baseline) -> Bool {
-  var after = layout.score()
-  if left_out(layout) > before.left_out {
-    after.at_risk += max(left_out(layout) - before.left_out, layout.empty_count - before.empty)
-  }
-
-  backups.is_gain(before.score, after)
-}
-
 // Adds backups, and mends what they displace, for as long as that leaves fewer trees at risk. In a
 // large orchard each round may gain a tree or two, so none is begun after `max_work`.
 fn insure(edit layout: Draft, max_work: Int, edit rng: random.Rng) {
   start = layout.work
   while layout.score().at_risk > 0 and layout.work - start <= max_work {
-    before = baseline_of(layout)
+    before = layout.outcome()
+    mark = layout.mark()
     backups.provide(edit layout, max_stage_work, edit rng)
     mend(edit layout, edit rng)
-    if not has_gained(layout, before) { return layout.undo_to(before.mark) }
+    if not scoring.is_backup_gain_once_mended(layout.outcome(), before) {
+      return layout.undo_to(mark)
+    }
   }
 }
 
 // Gives one tree a backup. If that displaces a wanted tree, it's mended and judged as in `insure`,
 // or else undone if there's no work left for that. Mending passes over every spot many times.
 fn insure_one(edit layout: Draft, at: Size, edit work_left: Int, edit rng: random.Rng) -> Bool {
-  before = baseline_of(layout)
+  before = layout.outcome()
+  mark = layout.mark()
   if not backups.back_up(edit layout, at, singles.max_chain, edit rng) { return false }
   if layout.score().unplanted <= before.score.unplanted { return true }
 
@@ -96,10 +75,11 @@ fn insure_one(edit layout: Draft, at: Size, edit work_left: Int, edit rng: rando
     start = layout.work
     mend(edit layout, edit rng)
     work_left -= layout.work - start + 100 * layout.trees.size
-    if has_gained(layout, before) or layout.score().cover() < before.score.cover() { return true }
+    if scoring.is_backup_gain_once_mended(layout.outcome(), before) { return true }
+    if layout.score().cover() < before.score.cover() { return true }
   }
 
-  layout.undo_to(before.mark)
+  layout.undo_to(mark)
   false
 }
 
@@ -126,63 +106,18 @@ fn attempt(take layout: Draft, number: Int) -> Draft {
   layout
 }
 
-// Pollen comes first, then keeping the small varieties, then meeting every target, and then doing
-// so with few donors that have no pollen themselves. After that, a mixed row weighs as much as one
-// wanted tree giving way to a pollen tree, so that several rows aren't broken up to save a tree.
-fn faults(layout: Draft) -> (Int, Int, Int, Int, Bool, Int, Int) {
-  score = layout.score()
-  is_short = score.short > 0
-  last_resorts = if is_short { 0 } else { score.last_resorts }
-  (
-    score.gaps,
-    score.barren,
-    score.absent,
-    score.crowded_out,
-    is_short,
-    last_resorts,
-    score.short + score.extra + 2 * score.mixed_rows,
-  )
-}
-
-const faultless = (0, 0, 0, 0, false, 0, 0)
-
 // Returns the best of several attempts. A large orchard gets fewer of them.
 fn search(site: Orchard, attempts: Int) -> Draft {
   blank = Draft(site)
   var best = attempt(blank, 0), work = best.work
   for number in 1..attempts {
-    if work > max_retry_work or faults(best) == faultless { break }
+    if work > max_retry_work or best.score().is_faultless() { break }
     layout = attempt(blank, number)
     work += layout.work
-    if (faults(layout), layout.score()) < (faults(best), best.score()) { best = layout }
+    if scoring.is_better_attempt(layout.score(), best.score()) { best = layout }
   }
 
   best
-}
-
-// These outweigh any number of trees at risk: lack of cover, a small variety that's crowded out,
-// and wanted trees that are left out while spots are empty.
-fn grave_faults(layout: Draft) -> (Int, Int, Int, Int, Int, Int, Int) {
-  score = layout.score()
-  (
-    score.overdrawn,
-    score.gaps,
-    score.barren,
-    score.absent,
-    score.crowded_out,
-    left_out(layout),
-    score.last_resorts,
-  )
-}
-
-// Says whether `a` has fewer trees at risk than `b`, and not just for having fewer wanted trees.
-fn is_safer(a: Score, b: Score) -> Bool {
-  a.at_risk < b.at_risk and (a.at_risk == 0 or a.at_risk + a.short < b.at_risk + b.short)
-}
-
-fn is_better_insured(layout: Draft, rival: Draft) -> Bool {
-  (grave_faults(layout), is_safer(rival.score(), layout.score()), faults(layout), layout.score())
-    < (grave_faults(rival), is_safer(layout.score(), rival.score()), faults(rival), rival.score())
 }
 
 fn planted_as(take layout: Draft, made: Plan) -> Draft {
@@ -206,10 +141,10 @@ fn search_with_backups(site: Orchard, plain: Plan, attempts: Int) -> Draft {
   var work = 0
   for number in 0..attempts {
     if not is_worth_retrying { break }
-    if work > max_retry_work or (best.score().at_risk == 0 and faults(best) == faultless) { break }
+    if work > max_retry_work or best.score().is_faultless() { break }
     layout = attempt(blank, number)
     work += layout.work
-    if is_better_insured(layout, best) { best = layout }
+    if scoring.is_better_attempt_with_backups(layout.outcome(), best.outcome()) { best = layout }
   }
 
   // Only the best attempt is worth the many rounds that a large orchard can use.

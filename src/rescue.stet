@@ -2,8 +2,9 @@
 // of the varieties that are above theirs.
 import random
 import ./balance
-import ./draft { Draft, Score }
+import ./draft { Draft }
 import ./orchard { VarietyId }
+import ./scoring { Score }
 import ./singles
 
 // Finding a new donor is slow, so it's only tried for this many spots.

@@ -1,7 +1,8 @@
 // The second stage of a layout: putting in single pollen trees where whole rows left gaps.
 import random
-import ./draft { Draft, Score }
+import ./draft { Draft }
 import ./orchard { VarietyId }
+import ./scoring { Score }
 
 // In a dense orchard, a sample of the spots around a gap does nearly as well as all of them.
 const max_candidates = 150
