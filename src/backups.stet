@@ -1,10 +1,20 @@
 // Puts in single pollen trees as backups for the trees that are at risk. This is the only stage
 // that accepts worse counts for less risk, and only for a tree that it really backs up.
+//
+// A backup may displace a wanted tree, so whether it was a gain only shows once the layout has been
+// mended, and that's slow. There are two ways to pay for it:
+// - `add_in_rounds` mends once for all of a round's backups, and so keeps or undoes them together.
+//   It's quick enough for the bulk of the work.
+// - `add_one_by_one` mends for each backup, so that no field loses its own through a fault in
+//   another. It's for the trees that the rounds leave at risk.
 import random
+import ./balance
+import ./budget { max_stage_work }
 import ./draft { Draft }
+import ./mending
 import ./orchard { VarietyId }
 import ./rescue
-import ./scoring { Score }
+import ./scoring { Outcome, Score }
 import ./singles { Candidate, max_chain }
 
 // A variety's last tree only gives way to a backup if this much work finds it another spot.
@@ -39,7 +49,7 @@ fn rank(before: Score, after: Score) -> Rank {
 }
 
 // Plants the backup that does most good around a tree at risk, if any is a gain.
-pub fn back_up(edit layout: Draft, at: Size, chain: Int, edit rng: random.Rng) -> Bool {
+fn back_up(edit layout: Draft, at: Size, chain: Int, edit rng: random.Rng) -> Bool {
   receiver = layout.trees[at]
   before = layout.score()
   mark = layout.mark()
@@ -83,7 +93,7 @@ pub fn back_up(edit layout: Draft, at: Size, chain: Int, edit rng: random.Rng) -
 
 // Works across the orchard once, and tries `attend` on each tree at risk. Where that fails, it
 // often does all around, so after `max_work` in vain it passes over the same variety within reach.
-pub fn each_at_risk(edit layout: Draft, max_work: Int, attend: fn(edit Draft, Size) -> Bool) {
+fn each_at_risk(edit layout: Draft, max_work: Int, attend: fn(edit Draft, Size) -> Bool) {
   var work_in_vain = 0, is_passed_over = List.filled(layout.trees.size, false)
   for row in layout.site.rows.sorted_by(row => (row.x, row.y)) {
     for at in row.first..row.end() {
@@ -99,6 +109,55 @@ pub fn each_at_risk(edit layout: Draft, max_work: Int, attend: fn(edit Draft, Si
   }
 }
 
-pub fn provide(edit layout: Draft, max_work: Int, edit rng: random.Rng) {
+fn back_up_all(edit layout: Draft, max_work: Int, edit rng: random.Rng) {
   each_at_risk(edit layout, max_work, (edit now, at) => back_up(edit now, at, max_chain, edit rng))
+}
+
+// Mends what some backups displaced, and says whether they're still a gain.
+fn mend_and_judge(edit layout: Draft, before: Outcome, edit rng: random.Rng) -> Bool {
+  mending.mend(edit layout, edit rng)
+  scoring.is_backup_gain_once_mended(layout.outcome(), before)
+}
+
+// Goes on for as long as each round leaves fewer trees at risk. In a large orchard each may gain a
+// tree or two, so none is begun after `max_work`.
+pub fn add_in_rounds(edit layout: Draft, max_work: Int, edit rng: random.Rng) {
+  start = layout.work
+  while layout.score().at_risk > 0 and layout.work - start <= max_work {
+    before = layout.outcome()
+    mark = layout.mark()
+    back_up_all(edit layout, max_stage_work, edit rng)
+    if not mend_and_judge(edit layout, before, edit rng) { return layout.undo_to(mark) }
+  }
+}
+
+// Gives one tree a backup. One that displaces a wanted tree is undone if there's no work left for
+// mending, or if after mending it's no gain and the cover is no better.
+fn add_one(edit layout: Draft, at: Size, edit work_left: Int, edit rng: random.Rng) -> Bool {
+  before = layout.outcome()
+  mark = layout.mark()
+  if not back_up(edit layout, at, max_chain, edit rng) { return false }
+  if layout.score().unplanted <= before.score.unplanted { return true }
+
+  if work_left > 0 {
+    start = layout.work
+    is_gain = mend_and_judge(edit layout, before, edit rng)
+    work_left -= layout.work - start + 100 * layout.trees.size
+    if is_gain or layout.score().cover() < before.score.cover() { return true }
+  }
+
+  layout.undo_to(mark)
+  false
+}
+
+// Gives each tree at risk one more try.
+pub fn add_one_by_one(edit layout: Draft, edit rng: random.Rng) {
+  mark = layout.mark()
+  var work_left = max_stage_work
+  each_at_risk(
+    edit layout,
+    max_stage_work,
+    (edit now, at) => add_one(edit now, at, edit work_left, edit rng),
+  )
+  if layout.mark() > mark { balance.settle(edit layout) }
 }
