@@ -1,5 +1,5 @@
 import ./orchard { Orchard, Variety }
-import ./samples { block, drawn, insured, picture, variety }
+import ./samples { block, drawn, with_backup, picture, variety }
 
 fn backed_up(site: Orchard, marks: Str) -> Text {
   var layout = drawn(site, marks), rng = random.new(1)
@@ -11,37 +11,38 @@ fn crab(pollinates: [Size]) -> Variety { variety("Crab", 0, pollinates, is_polle
 
 test "a backup takes an empty spot if it can, and else a wanted tree's" {
   varieties = [variety("A", 2, []), crab([0])]
-  expect backed_up(insured(block([4], 6, varieties), :tree), "BAA.") == "BAAB"
-  expect backed_up(insured(block([3], 2, varieties), :tree), "BAA") == "BAB"
+  expect backed_up(with_backup(block([4], 6, varieties), :tree), "BAA.") == "BAAB"
+  expect backed_up(with_backup(block([3], 2, varieties), :tree), "BAA") == "BAB"
 }
 
 test "under variety, the backup is of another variety, or there's none" {
   expect backed_up(
-    insured(block([4], 6, [variety("A", 2, []), crab([0]), crab([0])]), :variety),
+    with_backup(block([4], 6, [variety("A", 2, []), crab([0]), crab([0])]), :variety),
     "BAA.",
   ) == "BAAC"
-  expect backed_up(insured(block([4], 6, [variety("A", 2, []), crab([0])]), :variety), "BAA.")
+  expect backed_up(with_backup(block([4], 6, [variety("A", 2, []), crab([0])]), :variety), "BAA.")
     == "BAA."
 }
 
 test "a backup that would be at risk itself has to help more than one tree" {
-  site = insured(block([4], 6, [variety("A", 2, [2]), crab([0]), variety("C", 0, [0])]), :variety)
+  site =
+    with_backup(block([4], 6, [variety("A", 2, [2]), crab([0]), variety("C", 0, [0])]), :variety)
   expect backed_up(site, "BA..") == "BA.."
   expect backed_up(site, "BAA.") == "BAAC"
 }
 
 test "a backup gets a donor and a backup of its own" {
   varieties = [variety("A", 1, []), crab([0]), variety("C", 0, [0]), crab([2]), crab([2])]
-  marks = backed_up(insured(block([9], 16, varieties), :variety), "BA.......")
+  marks = backed_up(with_backup(block([9], 16, varieties), :variety), "BA.......")
   expect marks.replace(".", "").bytes.sorted() == "ABCDE".bytes
 }
 
 test "a backup takes the spot of a variety's last tree only if that can stand elsewhere" {
   varieties = [variety("A", 1, []), crab([0, 2]), variety("C", 1, [])]
-  expect backed_up(insured(block([3], 4, varieties), :tree), "BAC") == "BAC"
+  expect backed_up(with_backup(block([3], 4, varieties), :tree), "BAC") == "BAC"
 
   roomier = block([3, 1], 2, [variety("A", 1, []), crab([0]), Variety { ..crab([]), wanted: 1 }])
-  expect backed_up(insured(roomier, :tree), "BAC .") == "BAB C"
+  expect backed_up(with_backup(roomier, :tree), "BAC .") == "BAB C"
 }
 
 test "work that's spent in vain on one field doesn't cost another its backup" {

@@ -76,20 +76,21 @@ test "a full row isn't broken into scraps to save a pollen tree" {
 test "a backup doesn't give way to the wanted tree that it displaced" {
   site = block([4], 6, [variety("A", 3, []), variety("B", 0, [0], is_pollen_only: true)])
   expect settled(site, "BAAB") == "AAAB"
-  expect settled(samples.insured(site, :tree), "BAAB") == "BAAB"
+  expect settled(samples.with_backup(site, :tree), "BAAB") == "BAAB"
 }
 
 test "a missing tree is planted though it's at risk, in an empty spot or a spare tree's" {
   crab = variety("B", 1, [0], is_pollen_only: true)
-  expect settled(samples.insured(block([3], 4, [variety("A", 2, []), crab]), :tree), "BA.") == "BAA"
+  expect settled(samples.with_backup(block([3], 4, [variety("A", 2, []), crab]), :tree), "BA.")
+    == "BAA"
 
   // There's room for half of each.
   crowded = block([4], 6, [variety("A", 4, []), variety("B", 4, [0], is_pollen_only: true)])
-  expect settled(samples.insured(crowded, :variety), "BBBA") == "BBAA"
+  expect settled(samples.with_backup(crowded, :variety), "BBBA") == "BBAA"
 }
 
 test "unwanted trees that only back each other up are both taken out" {
   crab = variety("C", 1, [0, 1], is_pollen_only: true)
   site = block([3], 4, [variety("A", 0, [1]), variety("B", 0, [0]), crab])
-  expect settled(samples.insured(site, each(Backup.tree, Backup.variety)), "ABC") == "..C"
+  expect settled(samples.with_backup(site, each(Backup.tree, Backup.variety)), "ABC") == "..C"
 }

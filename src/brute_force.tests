@@ -213,7 +213,7 @@ fn Judge.avoidable_risk(self, found: [Size?]) -> Int {
 }
 
 test "the judge sees the risk that a poor layout could have avoided" {
-  site = samples.insured(block([4], 6, [variety("A", 2, [1]), variety("B", 1, [0])]), :tree)
+  site = samples.with_backup(block([4], 6, [variety("A", 2, [1]), variety("B", 1, [0])]), :tree)
   expect Judge(site).avoidable_risk(samples.drawn(site, "AAB.").trees) == 2
   expect Judge(site).avoidable_risk(samples.drawn(site, "AABB").trees) == 0
 }
@@ -222,7 +222,7 @@ test "in 100 cramped orchards, the search leaves no more trees needlessly at ris
   set_time_limit(120s)
   var total = 0
   for seed in 0..100 {
-    site = samples.insured(cramped(seed), if seed % 2 == 0 { :tree } else { :variety })
+    site = samples.with_backup(cramped(seed), if seed % 2 == 0 { :tree } else { :variety })
     total += Judge(site).avoidable_risk(planner.lay_out(site).cells.map(cell => cell.variety()))
   }
 

@@ -52,8 +52,8 @@ test "the survey finds every donor that the model does" (seed: u32) {
 
 test "two donors of one variety are a backup for a tree, but not for a variety" {
   varieties = [variety("Gala", 0, []), variety("Crab", 0, [0]), variety("Dolgo", 0, [0])]
-  by_tree = samples.insured(block([3], 2, varieties), :tree)
-  by_variety = samples.insured(by_tree, :variety)
+  by_tree = samples.with_backup(block([3], 2, varieties), :tree)
+  by_variety = samples.with_backup(by_tree, :variety)
   expect survey(by_tree, [:new(1), :new(0), :empty])[1].is_at_risk()
   expect survey(by_tree, [:new(1), :new(0), :existing(1)])[1].is_backed_up()
   expect survey(by_variety, [:new(1), :new(0), :existing(1)])[1].is_at_risk()

@@ -26,7 +26,7 @@ test "spots that could never have pollen are filled last" {
 
 test "trees move along their given row to where the pollen is, and then to a backup" {
   crab = variety("Crab", 0, [0], is_pollen_only: true)
-  site = samples.insured(give(block([5, 5], 5, [variety("A", 2, []), crab]), "A."), :tree)
+  site = samples.with_backup(give(block([5, 5], 5, [variety("A", 2, []), crab]), "A."), :tree)
   var layout = samples.drawn(site, "AA... ...BB")
   move_to_pollen(edit layout)
   expect picture(site, layout.trees) == "...AA ...BB"

@@ -20,7 +20,7 @@ test "a donor isn't a last resort if there's another that can be covered, or nee
 }
 
 fn is_beyond(backup: Backup, donors: [Variety]) -> Bool {
-  site = samples.insured(block([20], 4, [variety("A", 5, [])] + donors), backup)
+  site = samples.with_backup(block([20], 4, [variety("A", 5, [])] + donors), backup)
   layout = Draft(site)
   beyond_backup(site, layout.suits, layout.needs)[0]
 }

@@ -178,7 +178,7 @@ test "with plenty of room every wanted tree is planted, and all are covered if t
 
 test "backups cost no cover, and by the model, each extra tree gives cover or backup" (seed: u32) {
   site = samples.awkward_with_backups(seed)
-  plain = lay_out(samples.insured(site, :unneeded), attempts: 2)
+  plain = lay_out(samples.with_backup(site, :unneeded), attempts: 2)
 
   // This leaves out `waste.trim`, which would hide a wasteful search.
   trees = search_with_backups(site, plain, 2).trees
@@ -206,7 +206,7 @@ test "no spot is left empty because a missing tree would be at risk there" (seed
 }
 
 test "with plenty of room every wanted tree is planted, however many are at risk" (seed: u32) {
-  site = samples.insured(roomy(seed), each(Backup.tree, Backup.variety))
+  site = samples.with_backup(roomy(seed), each(Backup.tree, Backup.variety))
   trees = trees_of(lay_out(site, attempts: 2))
   for id, kind in site.varieties { expect trees.count(tree => tree == id) >= kind.wanted }
 }
@@ -214,12 +214,12 @@ test "with plenty of room every wanted tree is planted, however many are at risk
 test "under variety, nothing more is ordered for trees that only one variety suits" {
   donor = each(variety("Crab", 0, [0], is_pollen_only: true), variety("B", 0, [0]))
   site = block([20, 20], 6, [variety("A", each(25, 40), [1]), donor])
-  expect lay_out(samples.insured(site, :variety)).order == lay_out(site).order
+  expect lay_out(samples.with_backup(site, :variety)).order == lay_out(site).order
 }
 
 test "no second donor is ordered if it would get no pollen itself" {
   site = block([30], 10, [variety("Bramley", 20, []), variety("Cox", 0, [0])])
-  expect lay_out(samples.insured(site, :tree)).order == [20, 2]
+  expect lay_out(samples.with_backup(site, :tree)).order == [20, 2]
 }
 
 test "wanted trees aren't dropped to make the number at risk look smaller" {
@@ -227,7 +227,7 @@ test "wanted trees aren't dropped to make the number at risk look smaller" {
   site.add_row("1", -400, 114, 300, 13)
   site.add_row("2", 800, -251, 300, 40)
   site.add_row("3", 1200, 263, 150, 39)
-  expect lay_out(samples.insured(site, :tree), attempts: 2).order[0]
+  expect lay_out(samples.with_backup(site, :tree), attempts: 2).order[0]
     >= lay_out(site, attempts: 2).order[0]
 }
 
@@ -236,12 +236,12 @@ test "trees that backups displaced are planted again, though they and their dono
   site.add_row("1", -800, 15, 300, 21)
   site.add_row("2", 0, -138, 150, 35)
   site.add_row("3", 400, -262, 300, 33)
-  expect not lay_out(samples.insured(site, :tree), attempts: 2).cells.has(:empty)
+  expect not lay_out(samples.with_backup(site, :tree), attempts: 2).cells.has(:empty)
 }
 
 test "a plan that has every backup that it can have is left as it is" {
   site = block([7, 7, 7, 7], 9, [variety("A", 17, [1]), variety("B", 9, [0])])
-  expect lay_out(samples.insured(site, each(Backup.tree, Backup.variety))).cells
+  expect lay_out(samples.with_backup(site, each(Backup.tree, Backup.variety))).cells
     == lay_out(site).cells
 }
 
@@ -344,7 +344,7 @@ fn full_with_one_variety_at_risk(seed: Int) -> Orchard {
     variety("Malus", 0, [0], is_pollen_only: true),
     variety("Barren", 0, if rng.chance(0.5) { [1] } else { [] }),
   ]
-  samples.insured(block(sizes, rng.between(8, 12), varieties), :variety)
+  samples.with_backup(block(sizes, rng.between(8, 12), varieties), :variety)
 }
 
 // In any one block, chance decides whose trees give way, so this adds up several.
@@ -393,7 +393,7 @@ fn full_with_small_varieties(seed: Int) -> Orchard {
     if rng.chance(0.5) { crabs[1 - first].pollinates.push(id) }
   }
 
-  samples.insured(block(sizes, rng.between(6, 12), grown + crabs), Backup.all[rng.below(3)])
+  samples.with_backup(block(sizes, rng.between(6, 12), grown + crabs), Backup.all[rng.below(3)])
 }
 
 test "in a full block, each small variety keeps a tree, and four fifths of its share" (seed: u32) {
@@ -416,7 +416,7 @@ fn two_fields(gala: Int, spartan: Int, cox: Int, bramley: Int, metres_of_reach: 
     variety("Bramley", bramley, []),
     variety("Crab", 0, [3], is_pollen_only: true),
   ]
-  samples.insured(block([], metres_of_reach, varieties), :tree)
+  samples.with_backup(block([], metres_of_reach, varieties), :tree)
 }
 
 test "a Bramley gets its second crab, though another field gains nothing from backups" {
@@ -468,7 +468,7 @@ fn scanty(seed: Int) -> Orchard {
     site.add_row("{row + 1}", row * 400, 0, 200, rng.between(1, 4), given)
   }
 
-  samples.insured(site, if rng.chance(0.5) { :tree } else { :variety })
+  samples.with_backup(site, if rng.chance(0.5) { :tree } else { :variety })
 }
 
 // Adds a far field with varieties of its own. Its last two spots hold existing Bramleys, which have

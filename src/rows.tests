@@ -46,6 +46,6 @@ test "rows stay together when scattering them gains nothing, so that they can sh
 
 test "rows are rearranged until each that needs a backup is between its donors" {
   crab = variety("Crab", 2, [0], is_pollen_only: true)
-  site = samples.insured(block([2, 2, 2], 4, [variety("A", 2, []), crab, crab]), :variety)
+  site = samples.with_backup(block([2, 2, 2], 4, [variety("A", 2, []), crab, crab]), :variety)
   expect picture(site, assigned(site).trees)[3..5] == "AA"
 }

@@ -65,7 +65,7 @@ pub fn awkward(seed: Int) -> Orchard {
 }
 
 // Asks for this backup for every variety, as the option does.
-pub fn insured(take site: Orchard, backup: Backup) -> Orchard {
+pub fn with_backup(take site: Orchard, backup: Backup) -> Orchard {
   for edit kind in site.varieties { kind.backup = backup }
   site
 }
@@ -73,7 +73,7 @@ pub fn insured(take site: Orchard, backup: Backup) -> Orchard {
 // An awkward orchard whose varieties ask for the same backup, or each for its own.
 pub fn awkward_with_backups(seed: Int) -> Orchard {
   var rng = random.new(seed + 1)
-  var site = insured(awkward(seed), if rng.chance(0.5) { :tree } else { :variety })
+  var site = with_backup(awkward(seed), if rng.chance(0.5) { :tree } else { :variety })
   if rng.chance(0.5) {
     for edit kind in site.varieties { kind.backup = Backup.all[rng.below(Backup.all.size)] }
   }

@@ -20,10 +20,10 @@ test "whole rows are left alone" {
 test "a pollen tree that's a backup isn't thinned out" {
   site = block([4], 6, [variety("A", 4, []), variety("B", 0, [0], is_pollen_only: true)])
   expect thinned(site, "BAAB").count("B") == 1
-  expect thinned(samples.insured(site, :tree), "BAAB").count("B") == 2
+  expect thinned(samples.with_backup(site, :tree), "BAAB").count("B") == 2
 }
 
 test "backups are moved into place, so that six pollen trees become four" {
   site = block([10], 4, [variety("A", 10, []), variety("B", 0, [0], is_pollen_only: true)])
-  expect thinned(samples.insured(site, :tree), "BBABBAABAB").count("B") == 4
+  expect thinned(samples.with_backup(site, :tree), "BBABBAABAB").count("B") == 4
 }

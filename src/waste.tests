@@ -32,13 +32,13 @@ test "no tree is bought to pollinate one that needs no pollen" {
 
 test "an extra tree stays if a tree would be at risk without it" {
   site = block([5], 8, [variety("A", 1, []), variety("B", 0, [0]), variety("C", 0, [0])])
-  expect trimmed(samples.insured(site, :tree), "CBBBA") == "..BBA"
-  expect trimmed(samples.insured(site, :variety), "CBBBA") == "C..BA"
+  expect trimmed(samples.with_backup(site, :tree), "CBBBA") == "..BBA"
+  expect trimmed(samples.with_backup(site, :variety), "CBBBA") == "C..BA"
 }
 
 test "an extra tree goes if the trees that it pollinates are at risk even with it" {
   site = block([3], 8, [variety("A", 1, []), variety("B", 0, [0])])
-  expect trimmed(samples.insured(site, :variety), "BBA") == ".BA"
+  expect trimmed(samples.with_backup(site, :variety), "BBA") == ".BA"
 }
 
 test "a given row keeps what its variety lacked, and any more only while they're needed" {

@@ -26,14 +26,14 @@ def timed(*options):
 
 
 plain, plain_seconds = timed()
-insured, seconds = timed("--backup", "variety")
-[warning] = re.findall(r"^WARNING: .*", insured.stdout, re.M)
+backed_up, seconds = timed("--backup", "variety")
+[warning] = re.findall(r"^WARNING: .*", backed_up.stdout, re.M)
 at_risk = int(re.fullmatch(r"WARNING: no backup for ([\d,]+) trees\.", warning)[1].replace(",", ""))
-short = sum(int(count) for count in re.findall(r"(\d+) short$", insured.stdout, re.M))
-whole_rows = int(re.search(r"^Whole rows: (\d+)", insured.stdout, re.M)[1])
+short = sum(int(count) for count in re.findall(r"(\d+) short$", backed_up.stdout, re.M))
+whole_rows = int(re.search(r"^Whole rows: (\d+)", backed_up.stdout, re.M)[1])
 print(f"{seconds:.0f} s against {plain_seconds:.1f} s: {at_risk} at risk, {short} short, {whole_rows} whole rows")
 
-assert (plain.returncode, insured.returncode) == (0, 1)
+assert (plain.returncode, backed_up.returncode) == (0, 1)
 
 # These are what a search with no bound on its rounds reaches.
 assert at_risk <= 1028 and short <= 541 and whole_rows >= 47
