@@ -1,81 +1,12 @@
-// Searches for a layout. The same orchard always gets the same one.
-import random
-import ./backups
-import ./budget
+// Turns the layout that the search finds into the finished plan, and states what holds of that.
 import ./draft { Draft }
-import ./given
 import ./holdings
-import ./mending
 import ./orchard { Orchard }
 import ./plan { Plan }
-import ./rows
-import ./scoring
+import ./search
 import ./waste
 
 const max_attempts = 40
-
-// How many gaps a mixed row is worth depends on the orchard, so the attempts take turns with these.
-const mixed_row_costs = [2, 10, 0, 50]
-
-fn attempt(take layout: Draft, number: Int) -> Draft {
-  var rng = random.new(number)
-  mixed_row_cost = mixed_row_costs[number % mixed_row_costs.size]
-  given.fill(edit layout)
-  rows.assign(edit layout, mixed_row_cost, budget.max_stage_work, edit rng)
-  mending.mend(edit layout, edit rng)
-  backups.add_in_rounds(edit layout, budget.max_stage_work, edit rng)
-  layout
-}
-
-// Returns the best of several attempts. A large orchard gets fewer of them.
-fn search(site: Orchard, attempts: Int) -> Draft {
-  blank = Draft(site)
-  var best = attempt(blank, 0), work = best.work
-  for number in 1..attempts {
-    if work > budget.max_retry_work or best.score().is_faultless() { break }
-    layout = attempt(blank, number)
-    work += layout.work
-    if scoring.is_better_attempt(layout.score(), best.score()) { best = layout }
-  }
-
-  best
-}
-
-fn planted_as(take layout: Draft, made: Plan) -> Draft {
-  for at, cell in made.cells {
-    if cell is :new(variety) { layout.set(at, variety) }
-  }
-
-  layout
-}
-
-// The first attempt adds backups to `plain`, the plan with none, so that one is sure to cover as
-// well. The others start again, and choose their rows with backups in mind.
-fn search_with_backups(site: Orchard, plain: Plan, attempts: Int) -> Draft {
-  blank = Draft(site, plain.uncovered_count())
-  var best = planted_as(blank, plain), rng = random.new(0)
-
-  // Starting again would only shuffle a plan that has every backup that it can have.
-  is_worth_retrying = backups.has_avoidable_risk(best)
-  backups.add_in_rounds(edit best, budget.max_stage_work, edit rng)
-
-  var work = 0
-  for number in 0..attempts {
-    if not is_worth_retrying { break }
-    if work > budget.max_retry_work or best.score().is_faultless() { break }
-    layout = attempt(blank, number)
-    work += layout.work
-    if scoring.is_better_attempt_with_backups(layout.outcome(), best.outcome()) { best = layout }
-  }
-
-  // Only the best attempt is worth the many rounds that a large orchard can use.
-  if is_worth_retrying {
-    backups.add_in_rounds(edit best, budget.max_final_work, edit rng)
-  }
-
-  backups.add_one_by_one(edit best, edit rng)
-  best
-}
 
 fn finish(site: Orchard, layout: Draft) -> Plan {
   made = waste.trim(Plan(site, layout.trees))
@@ -83,7 +14,9 @@ fn finish(site: Orchard, layout: Draft) -> Plan {
   made
 }
 
-fn plain_plan(site: Orchard, attempts: Int) -> Plan { finish(site, search(site, attempts)) }
+fn plain_plan(site: Orchard, attempts: Int) -> Plan {
+  finish(site, search.without_backups(site, attempts))
+}
 
 pub fn lay_out(site: Orchard, attempts: Int = max_attempts) -> Plan {
   claim identical(result.site, site)
@@ -102,7 +35,7 @@ pub fn lay_out(site: Orchard, attempts: Int = max_attempts) -> Plan {
 
   if not site.needs_backup() { return plain_plan(site, attempts) }
   plain = plain_plan(site.without_backups(), attempts)
-  made = finish(site, search_with_backups(site, plain, attempts))
+  made = finish(site, search.with_backups(site, plain, attempts))
   if made.uncovered_count() > plain.uncovered_count() { panic("backups never cost cover") }
   made
 }

@@ -1,3 +1,4 @@
+import random
 import ./orchard { Backup, Variety }
 import ./samples { block, picture, variety }
 
@@ -22,7 +23,7 @@ test "the model agrees on which trees are uncovered, and each extra tree is need
   site = samples.awkward(seed)
 
   // This leaves out `waste.trim`, which would hide a wasteful search.
-  made = Plan(site, search(site, 2).trees)
+  made = Plan(site, search.without_backups(site, 2).trees)
   trees = trees_of(made)
   uncovered = samples.model_uncovered(site, trees)
   for at, cell in made.cells {
@@ -38,7 +39,7 @@ test "the model agrees on which trees are uncovered, and each extra tree is need
 
 test "after all of its attempts, the search leaves nothing to trim" (seed: u32) {
   site = samples.awkward(seed)
-  expect waste.find_wasted(Plan(site, search(site, max_attempts).trees)) is none
+  expect waste.find_wasted(Plan(site, search.without_backups(site, max_attempts).trees)) is none
 }
 
 // Three varieties that pollinate one another only in a ring, with no tree in reach of more than
@@ -72,17 +73,6 @@ test "a new tree that something suits goes without pollen only if another depend
     without[at] = none
     expect samples.model_uncovered(site, without).any(spot => not uncovered.has(spot))
   }
-}
-
-test "more attempts never make a layout worse for pollen" (seed: u32) {
-  site = samples.awkward(seed)
-  first = attempt(Draft(site), 0).score().gaps
-  var kept = Draft(site)
-  for at, cell in lay_out(site, attempts: 3).cells {
-    if cell is :new(id) { kept.set(at, id) }
-  }
-
-  expect kept.score().gaps <= first
 }
 
 test "the same orchard gets the same plan" {
@@ -181,7 +171,7 @@ test "backups cost no cover, and by the model, each extra tree gives cover or ba
   plain = lay_out(samples.with_backup(site, :unneeded), attempts: 2)
 
   // This leaves out `waste.trim`, which would hide a wasteful search.
-  trees = search_with_backups(site, plain, 2).trees
+  trees = search.with_backups(site, plain, 2).trees
   uncovered = samples.model_uncovered(site, trees)
   at_risk = samples.model_at_risk(site, trees)
   expect uncovered.size <= samples.model_uncovered(site, trees_of(plain)).size
@@ -297,8 +287,8 @@ fn is_missed(site: Orchard, trees: [Size?], at: Size) -> Bool {
 
 // This leaves out `Plan` and `waste.trim`, which would hide a search that broke the rules.
 fn searched(site: Orchard) -> List<Size?> {
-  if not site.needs_backup() { return search(site, 2).trees }
-  search_with_backups(site, plain_plan(site.without_backups(), 2), 2).trees
+  if not site.needs_backup() { return search.without_backups(site, 2).trees }
+  search.with_backups(site, plain_plan(site.without_backups(), 2), 2).trees
 }
 
 test "given rows get all that their variety lacks, and each tree beyond that is needed" (
