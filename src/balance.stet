@@ -2,17 +2,11 @@
 // to their targets after pollen trees have displaced some.
 import ./draft { Draft }
 import ./orchard { VarietyId }
-
-// A change is at its untidiest when it mixes a whole row and makes two breaks in it.
-const max_untidiness = 4
+import ./runs { max_untidiness, untidiness }
 
 // Pollen trees that back one another up may stretch across the orchard, so only this many are
 // followed from each.
 const max_backup_ring = 10
-
-pub fn untidiness(layout: Draft, at: Size, tree: VarietyId?) -> Int {
-  2 * layout.added_mixed_rows(at, tree) + layout.added_breaks(at, tree)
-}
 
 fn is_unwanted(layout: Draft, at: Size) -> Bool {
   layout.allows(at, none)
@@ -25,20 +19,6 @@ fn helps_counts(layout: Draft, at: Size, tree: VarietyId?) -> Bool {
   variety = tree else return is_unwanted(layout, at)
   is_spare = layout.trees[at] is not some(was) or layout.counts[was] > layout.targets[was].total()
   is_spare and layout.counts[variety] < layout.targets[variety].total() and layout.allows(at, tree)
-}
-
-// Makes the change if it helps the counts, and leaves no more gaps than before.
-fn try_change(edit layout: Draft, at: Size, tree: VarietyId?) -> Bool {
-  helps_counts(layout, at, tree) and layout.set_if_better(at, tree)
-}
-
-// Changes this spot, and then as many on each side of it as will follow, to keep the trees in runs.
-fn grow_run(edit layout: Draft, start: Size, tree: VarietyId?) {
-  if not try_change(edit layout, start, tree) { return }
-  for side in 0..2 {
-    var at = start
-    while layout.sides(at)[side] is some(next) and try_change(edit layout, next, tree) { at = next }
-  }
 }
 
 // Returns the varieties that are below their targets.
@@ -55,7 +35,7 @@ fn restore_counts(edit layout: Draft) {
     for at in 0..layout.trees.size {
       for tree in options {
         if helps_counts(layout, at, tree) and untidiness(layout, at, tree) <= allowed {
-          grow_run(edit layout, at, tree)
+          runs.grow(edit layout, at, tree, (now, spot) => helps_counts(now, spot, tree))
         }
       }
     }

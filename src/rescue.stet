@@ -1,9 +1,9 @@
 // Brings a small variety back up to its minimum after pollen trees have displaced it, at the cost
 // of the varieties that are above theirs.
 import random
-import ./balance
 import ./draft { Draft }
 import ./orchard { VarietyId }
+import ./runs
 import ./scoring { Score }
 import ./singles
 
@@ -27,23 +27,13 @@ fn spots_for(layout: Draft, variety: VarietyId) -> List<Size> {
     .filter(at => may_take(layout, at, variety))
     .sorted_by(at => {
       rivals = layout.trees[at].map(was => layout.counts[was]) else 0
-      (balance.untidiness(layout, at, variety), -rivals)
+      (runs.untidiness(layout, at, variety), -rivals)
     })
-}
-
-fn try_taking(edit layout: Draft, at: Size, variety: VarietyId) -> Bool {
-  may_take(layout, at, variety) and layout.set_if_better(at, variety)
 }
 
 // Takes this spot if it has pollen, and then as many on each side of it as will follow.
 fn take_run(edit layout: Draft, start: Size, variety: VarietyId) {
-  if not try_taking(edit layout, start, variety) { return }
-  for side in 0..2 {
-    var at = start
-    while layout.sides(at)[side] is some(next) and try_taking(edit layout, next, variety) {
-      at = next
-    }
-  }
+  runs.grow(edit layout, start, variety, (now, at) => may_take(now, at, variety))
 }
 
 // Takes this spot and plants a donor for it, and then takes the spots around it.
@@ -58,7 +48,7 @@ fn take_with_donor(edit layout: Draft, at: Size, variety: VarietyId, edit rng: r
   after = layout.score()
   excused = Score { ..before, at_risk: before.at_risk + layout.mark() - mark }
   if after >= before or after.gives_up_backups(excused) { return layout.undo_to(mark) }
-  for spot in layout.near.list(at).sorted_by(spot => balance.untidiness(layout, spot, variety)) {
+  for spot in layout.near.list(at).sorted_by(spot => runs.untidiness(layout, spot, variety)) {
     take_run(edit layout, spot, variety)
   }
 }
