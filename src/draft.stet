@@ -175,21 +175,22 @@ pub fn Draft.undo_to(edit self, mark: Size) {
   for change in reverse @history.split_off(mark) { @put(change.spot, change.was) }
 }
 
-// Keeps the changes since the mark if they beat the score `before`, and otherwise undoes them.
-pub fn Draft.keep_if_better(edit self, mark: Size, before: Score) -> Bool {
-  is_better = @score().beats(before)
+// Keeps the changes since the mark if they beat the score `before`, and otherwise undoes them. The
+// risk of `excused` trees isn't held against them.
+pub fn Draft.keep_if_better(edit self, mark: Size, before: Score, excused: Int = 0) -> Bool {
+  is_better = @score().beats(before, excused)
   if not is_better { @undo_to(mark) }
   is_better
 }
 
-// The new tree's own risk isn't held against it.
+// Plants a tree in a free spot, or empties it, and undoes that unless the layout is better for it.
+// Returns whether the change was kept. If the new tree is at risk itself, that's excused.
 pub fn Draft.set_if_better(edit self, at: Size, tree: VarietyId?) -> Bool {
-  var before = @score()
+  before = @score()
   added_to_risk = @adds_to_risk(at)
   mark = @mark()
   @set(at, tree)
-  if @adds_to_risk(at) and not added_to_risk { before.at_risk += 1 }
-  @keep_if_better(mark, before)
+  @keep_if_better(mark, before, excused: Int(@adds_to_risk(at) and not added_to_risk))
 }
 
 fn Draft.put(edit self, at: Size, tree: VarietyId?) {

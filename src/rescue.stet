@@ -4,7 +4,6 @@ import random
 import ./draft { Draft }
 import ./orchard { VarietyId }
 import ./runs
-import ./scoring { Score }
 import ./singles
 
 // Finding a new donor is slow, so it's only tried for this many spots.
@@ -44,10 +43,8 @@ fn take_with_donor(edit layout: Draft, at: Size, variety: VarietyId, edit rng: r
   layout.set(at, variety)
   if layout.is_gap(at) { singles.close(edit layout, at, singles.max_chain, edit rng) }
 
-  // The new trees' own risk isn't held against them.
-  after = layout.score()
-  excused = Score { ..before, at_risk: before.at_risk + layout.mark() - mark }
-  if after >= before or after.gives_up_backups(excused) { return layout.undo_to(mark) }
+  // Each change planted a tree, and any of those may be at risk itself.
+  if not layout.keep_if_better(mark, before, excused: layout.mark() - mark) { return }
   for spot in layout.near.list(at).sorted_by(spot => runs.untidiness(layout, spot, variety)) {
     take_run(edit layout, spot, variety)
   }

@@ -33,13 +33,17 @@ pub Score is Ordered
 // The fields that count trees with no pollen.
 pub fn Score.cover(self) -> (Int, Int, Int, Int) { (@overdrawn, @gaps, @barren, @last_resorts) }
 
-// Says whether a change put more trees at risk than it added to the orchard, and not for cover.
-pub fn Score.gives_up_backups(self, before: Score) -> Bool {
+// Says whether a change put more trees at risk than it added to the orchard, and not for cover. It
+// may put `excused` more at risk than that. A caller that plants wanted trees excuses their own
+// risk, since a wanted tree is never left out for being at risk.
+pub fn Score.gives_up_backups(self, before: Score, excused: Int = 0) -> Bool {
   added = (@extra - @unplanted) - (before.extra - before.unplanted)
-  @at_risk - before.at_risk > max(added, 0) and @cover() >= before.cover()
+  @at_risk - before.at_risk > max(added, 0) + excused and @cover() >= before.cover()
 }
 
-pub fn Score.beats(self, before: Score) -> Bool { self < before and not @gives_up_backups(before) }
+pub fn Score.beats(self, before: Score, excused: Int = 0) -> Bool {
+  self < before and not @gives_up_backups(before, excused)
+}
 
 // Says whether a backup left fewer trees at risk, at no cost in cover or of a whole variety.
 pub fn is_backup_gain(after: Score, before: Score) -> Bool {

@@ -22,6 +22,12 @@ test "a backup that displaces a tree is a gain, and neither it nor undoing it be
   expect not backed_up.beats(exposed) and not exposed.beats(backed_up)
 }
 
+test "trading one tree for another may put only the excused trees at risk" {
+  before = Score { ..perfect, short: 1 }
+  after = Score { ..perfect, at_risk: 2 }
+  expect after.beats(before, excused: 2) and not after.beats(before, excused: 1)
+}
+
 test "a backup is no gain if it costs cover or a whole variety" {
   after = each(Score { ..perfect, gaps: 1 }, Score { ..perfect, absent: 1 })
   expect not is_backup_gain(after, displaced(0, at_risk: 5))
