@@ -10,21 +10,20 @@
 import random
 import ./balance
 import ./budget { max_stage_work }
+import ./candidates { Prospect, max_chain }
 import ./draft { Draft }
 import ./mending
 import ./orchard { VarietyId }
 import ./rescue
 import ./scoring { Outcome, Score }
-import ./singles { Candidate, max_chain }
+import ./singles
 
 // A variety's last tree only gives way to a backup if this much work finds it another spot.
 const max_rescue_work = 1_000_000
 
-// What a backup would lack itself. They are tried in this order.
-type Lack = nothing | backup | donor
-
-fn lack_at(layout: Draft, at: Size) -> Lack {
-  if layout.is_gap(at) { :donor } else if layout.is_at_risk(at) { :backup } else { :nothing }
+fn prospect_at(layout: Draft, at: Size) -> Prospect {
+  if layout.is_gap(at) { return :needs_a_donor }
+  if layout.is_at_risk(at) { :needs_a_backup } else { :provided_for }
 }
 
 // Cover comes first, so no tree is added as a backup if it can't be covered itself.
@@ -45,50 +44,38 @@ type Rank = (Int, Int, Int, Score)
 // A wanted tree that gives way counts as one at risk, so that an empty spot is preferred to it.
 fn rank(before: Score, after: Score) -> Rank {
   added = (after.at_risk + after.short) - (before.at_risk + before.short)
-  (after.gaps, after.absent, added * singles.weight(before, after), after)
+  (after.gaps, after.absent, added * candidates.weight(before, after), after)
+}
+
+// Gives a new backup a donor and a backup of its own, if it needs them and the chain may go on.
+fn provide_for(edit layout: Draft, at: Size, chain: Int, edit rng: random.Rng) {
+  if chain == 0 { return }
+  if layout.is_gap(at) { singles.close(edit layout, at, chain, edit rng) }
+  if layout.is_at_risk(at) { _ = back_up(edit layout, at, chain, edit rng) }
 }
 
 // Plants the backup that does most good around a tree at risk, if any is a gain.
 fn back_up(edit layout: Draft, at: Size, chain: Int, edit rng: random.Rng) -> Bool {
   receiver = layout.trees[at]
   before = layout.score()
-  mark = layout.mark()
-  var best = List<(Rank, Candidate)?>.filled(Lack.all.size, none)
-  for candidate in singles.candidates(
-    layout,
-    at,
-    edit rng,
-    donor => can_back_up(layout, at, donor),
-  ) {
-    layout.set(candidate.spot, candidate.variety)
-    if lack_at(layout, at) is :nothing {
-      ranking = rank(before, layout.score())
-      edit rival = best[Int(lack_at(layout, candidate.spot))]
-      if rival is not some((to_beat, _)) or ranking < to_beat { rival = (ranking, candidate) }
-    }
-
-    layout.undo_to(mark)
-  }
-
-  for (_, chosen) in best.filter_map(entry => entry) {
-    layout.set(chosen.spot, chosen.variety)
-    if chain > 1 {
-      if layout.is_gap(chosen.spot) { singles.close(edit layout, chosen.spot, chain - 1, edit rng) }
-      if layout.is_at_risk(chosen.spot) {
-        _ = back_up(edit layout, chosen.spot, chain - 1, edit rng)
+  choices = candidates.around(layout, at, edit rng, donor => can_back_up(layout, at, donor))
+  candidates.plant_best(
+    edit layout,
+    choices,
+    (now, planted) => {
+      if prospect_at(now, at) is not :provided_for { return none }
+      some((prospect_at(now, planted.spot), rank(before, now.score())))
+    },
+    (edit now, chosen) => {
+      provide_for(edit now, chosen.spot, chain - 1, edit rng)
+      if now.score().absent > before.absent {
+        rescue.small_varieties(edit now, max_rescue_work, edit rng)
       }
-    }
 
-    if layout.score().absent > before.absent {
-      rescue.small_varieties(edit layout, max_rescue_work, edit rng)
-    }
-
-    is_backed_up = layout.trees[at] == receiver and lack_at(layout, at) is :nothing
-    if is_backed_up and scoring.is_backup_gain(layout.score(), before) { return true }
-    layout.undo_to(mark)
-  }
-
-  false
+      is_backed_up = now.trees[at] == receiver and prospect_at(now, at) is :provided_for
+      is_backed_up and scoring.is_backup_gain(now.score(), before)
+    },
+  )
 }
 
 // Works across the orchard once, and tries `attend` on each tree at risk. Where that fails, it

@@ -1,6 +1,7 @@
 // Brings a small variety back up to its minimum after pollen trees have displaced it, at the cost
 // of the varieties that are above theirs.
 import random
+import ./candidates { max_chain }
 import ./draft { Draft }
 import ./orchard { VarietyId }
 import ./runs
@@ -41,7 +42,7 @@ fn take_with_donor(edit layout: Draft, at: Size, variety: VarietyId, edit rng: r
   before = layout.score()
   mark = layout.mark()
   layout.set(at, variety)
-  if layout.is_gap(at) { singles.close(edit layout, at, singles.max_chain, edit rng) }
+  if layout.is_gap(at) { singles.close(edit layout, at, max_chain, edit rng) }
 
   // Each change planted a tree, and any of those may be at risk itself.
   if not layout.keep_if_better(mark, before, excused: layout.mark() - mark) { return }
