@@ -82,7 +82,7 @@ fn back_up(edit layout: Draft, at: Size, chain: Int, edit rng: random.Rng) -> Bo
 // often does all around, so after `max_work` in vain it passes over the same variety within reach.
 fn each_at_risk(edit layout: Draft, max_work: Int, attend: fn(edit Draft, Size) -> Bool) {
   var work_in_vain = 0, is_passed_over = List.filled(layout.trees.size, false)
-  for row in layout.site.rows.sorted_by(row => (row.x, row.y)) {
+  for row in orchard.in_map_order(layout.site.rows) {
     for at in row.first..row.end() {
       if not layout.is_at_risk(at) or is_passed_over[at] { continue }
       start = layout.work

@@ -5,9 +5,8 @@ import ./orchard { VarietyId }
 
 // Returns the free spots of the given rows, in the order of the map.
 fn spots_of(layout: Draft) -> List<Size> {
-  layout.site.rows
-    .filter(row => layout.site.spots[row.first].given is not none)
-    .sorted_by(row => (row.x, row.y))
+  given_rows = layout.site.rows.filter(row => layout.site.spots[row.first].given is not none)
+  orchard.in_map_order(given_rows)
     .flat_map(row => List.filled_by(row.size, step => Size(row.first + step)))
     .filter(at => layout.is_free(at))
 }

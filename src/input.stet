@@ -66,7 +66,7 @@ fn read_rows(edit site: Orchard, text: Str, variety_names: Names) -> Names {
 
 // A copied line would otherwise put two trees in one place, each a donor for the other.
 fn refuse_overlapping_rows(site: Orchard) {
-  rows = site.rows.sorted_by(row => (row.x, row.y))
+  rows = orchard.in_map_order(site.rows)
   for at in 1..rows.size {
     before = rows[at - 1]
     row = rows[at]

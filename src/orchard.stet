@@ -92,6 +92,10 @@ pub fn Orchard.without_backups(self) -> Orchard {
 
 pub fn Row.end(self) -> Int { @first + @size }
 
+// Returns the rows in the order that the map shows them: across the orchard by x, and then along it
+// by y. The search works in this order too, so that each row follows its neighbour.
+pub fn in_map_order(rows: [Row]) -> List<Row> { rows.sorted_by(row => (row.x, row.y)) }
+
 pub fn Orchard.add_row(
   edit self,
   name: Str,

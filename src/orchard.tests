@@ -40,3 +40,11 @@ test "a row's spots are evenly spaced from its start" {
     == [(1, 400, -50), (1, 400, 100), (1, 400, 250)]
   expect (orchard.rows[1].first, orchard.rows[1].end()) == (1, 4)
 }
+
+test "the map's order is by x, and then by y" {
+  var orchard = pair(bloom(1, 2), bloom(3, 4))
+  orchard.add_row("East", 400, -900, 100, 1)
+  orchard.add_row("Far west", 0, 900, 100, 1)
+  orchard.add_row("Near west", 0, 0, 100, 1)
+  expect in_map_order(orchard.rows).map(row => row.name) == ["Near west", "Far west", "East"]
+}

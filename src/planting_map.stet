@@ -130,7 +130,7 @@ fn planting_list(made: Plan, rows: [Row], is_pollen_tree: [Bool]) -> Text {
 }
 
 pub fn text(made: Plan) -> Text {
-  rows = made.site.rows.sorted_by(row => (row.x, row.y))
+  rows = orchard.in_map_order(made.site.rows)
   symbols = symbols_for(made.site.varieties)
   is_pollen_tree = pollen_trees(made)
   var key = ""

@@ -13,7 +13,7 @@ data Run { variety: VarietyId, size: Int }
 
 fn lanes_of(layout: Draft) -> List<Lane> {
   var lanes = List<Lane>()
-  for row in layout.site.rows.sorted_by(row => (row.x, row.y)) {
+  for row in orchard.in_map_order(layout.site.rows) {
     if layout.site.spots[row.first].given is not none { continue }
     spots =
       List.filled_by(row.size, step => Size(row.first + step)).filter(at => layout.is_free(at))

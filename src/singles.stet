@@ -2,6 +2,7 @@
 import random
 import ./candidates { Candidate, Prospect, max_chain }
 import ./draft { Draft }
+import ./orchard
 import ./scoring { Score }
 
 // Backups come later, so a pollen tree that would be at risk counts as provided for.
@@ -39,7 +40,7 @@ pub fn close(edit layout: Draft, gap: Size, chain: Int, edit rng: random.Rng) {
 
 // Works across the orchard, so that each pollen tree takes up where the last one's reach ends.
 pub fn close_gaps(edit layout: Draft, edit rng: random.Rng) {
-  rows = layout.site.rows.sorted_by(row => (row.x, row.y))
+  rows = orchard.in_map_order(layout.site.rows)
   loop {
     before = layout.score().gaps
     for row in rows {
