@@ -129,7 +129,7 @@ fn add_one(edit layout: Draft, at: Size, edit work_left: Int, edit rng: random.R
   if work_left > 0 {
     start = layout.work
     is_gain = mend_and_judge(edit layout, before, edit rng)
-    work_left -= layout.work - start + 100 * layout.trees.size
+    work_left -= layout.work - start + budget.mending_steps_per_spot * layout.trees.size
     if is_gain or layout.score().cover() < before.score.cover() { return true }
   }
 

@@ -1,5 +1,6 @@
 // The third stage of a layout: taking out trees that would be wasted, and bringing the counts back
 // to their targets after pollen trees have displaced some.
+import ./budget
 import ./draft { Draft }
 import ./orchard { VarietyId }
 import ./runs { max_untidiness, untidiness }
@@ -132,7 +133,7 @@ pub fn regroup(edit layout: Draft, max_work: Int) {
     }
 
     restore_counts(edit layout)
-    scanning_work += 20 * layout.trees.size
+    scanning_work += budget.restoring_steps_per_spot * layout.trees.size
     if layout.score().breaks > before.breaks { layout.undo_to(mark) }
     _ = layout.keep_if_better(mark, before)
   }

@@ -1,5 +1,6 @@
 // A layout that's being worked on. It keeps its score up to date as trees are changed, and can undo
 // changes, so the search tries an idea by making it and looking at the score.
+import ./budget
 import ./nearby { Nearby }
 import ./needs { Need }
 import ./orchard { Orchard, VarietyId }
@@ -19,7 +20,7 @@ pub type Draft {
   pub readonly suits: List<List<Bool>>,  // By donor, and then by receiver.
   pub readonly trees: List<VarietyId?>,  // For each spot.
   pub readonly counts: List<Int>,  // For each variety.
-  pub readonly work: Int = 0,  // Roughly how many steps were taken. It bounds the search.
+  pub readonly work: Int = 0,  // The steps that its changes took, as `budget` charges them.
   pub readonly empty_count: Int,  // Outside the given rows, which are no room for another variety.
   max_uncovered: Int,
   recent: Recent,
@@ -248,8 +249,7 @@ fn Draft.recount_donors(edit self, at: Size, was: VarietyId?, tree: VarietyId?) 
   }
 
   @donors[at] = own
-  steps = 50 + @counts.size + spots.size
-  @work += if @risks is none { steps } else { 2 * steps }
+  @work += budget.change_work(spots.size, @counts.size, has_backups: @risks is not none)
 }
 
 // Returns how the number of breaks would change if this spot held this tree.

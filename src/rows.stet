@@ -1,5 +1,6 @@
 // The first stage of a layout: giving whole rows to varieties.
 import random
+import ./budget
 import ./draft { Draft }
 import ./orchard { VarietyId }
 
@@ -120,7 +121,7 @@ pub fn assign(edit layout: Draft, mixed_row_cost: Int, max_work: Int, edit rng: 
   start = layout.work
   for trial in 0..trials_per_row * lanes.size {
     before = layout.score()
-    pouring_work = trial * lanes.size * 30
+    pouring_work = trial * lanes.size * budget.trial_steps_per_row
     if layout.work - start + pouring_work > max_work { break }
     lacks_donors = before.gaps > 0 or before.at_risk > 0
     if not lacks_donors and before.mixed_rows == 0 { break }
