@@ -1,5 +1,5 @@
-// The third stage of a layout: taking out trees that would be wasted, and bringing the counts back
-// to their targets after pollen trees have displaced some.
+// Takes out trees that would be wasted, and brings the counts back to their targets after pollen
+// trees have displaced some.
 import ./budget
 import ./draft { Draft }
 import ./orchard { VarietyId }

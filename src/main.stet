@@ -90,6 +90,7 @@ fn main() -> u8 {
     return complain(exit_output_lost, "the output is incomplete: {e}")
   }
 
-  has_warning = report.lacks_pollen(made) or report.lacks_backup(made) or report.lacks_variety(made)
+  has_warning =
+    report.warns_of_pollen(made) or report.warns_of_risk(made) or report.warns_of_absence(made)
   if has_warning { exit_warning } else { 0 }
 }

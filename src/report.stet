@@ -68,9 +68,8 @@ spec fn is_left_out(made: Plan, id: Int, at: Int) -> Bool {
     and (made.site.spots[at].given is not some(owner) or owner == id)
 }
 
-// Says whether lack of pollen spoils the plan, because a tree has none or was left out for want of
-// it.
-pub fn lacks_pollen(made: Plan) -> Bool {
+// Says whether some tree has no pollen, or was left out for want of it.
+pub fn warns_of_pollen(made: Plan) -> Bool {
   claim result
     == (made.standings.any(standing => standing is :uncovered) or any at in 0..made.cells.size {
       any id in 0..made.order.size { is_left_out(made, id, at) }
@@ -80,7 +79,7 @@ pub fn lacks_pollen(made: Plan) -> Bool {
 }
 
 // Says whether some tree is at risk.
-pub fn lacks_backup(made: Plan) -> Bool {
+pub fn warns_of_risk(made: Plan) -> Bool {
   claim result == any at, standing in made.standings {
     standing is :covered(_)
       and coverage.backup_for(made.site, made.cells, at) is not :unneeded
@@ -110,7 +109,7 @@ fn absent_varieties(made: Plan) -> List<VarietyId> {
 }
 
 // Says whether some wanted variety has no tree, new or existing.
-pub fn lacks_variety(made: Plan) -> Bool {
+pub fn warns_of_absence(made: Plan) -> Bool {
   claim result == any id in 0..made.site.varieties.size { is_absent(made, id) }
 
   not absent_varieties(made).is_empty()
@@ -151,7 +150,7 @@ fn summary(made: Plan) -> Text {
     )
   }
 
-  if lacks_backup(made) {
+  if warns_of_risk(made) {
     text.add("WARNING: no backup for {trees(at_risk_count(made))}.\n")
   }
 

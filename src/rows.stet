@@ -1,4 +1,4 @@
-// The first stage of a layout: giving whole rows to varieties.
+// Chooses a variety for each row that isn't given, and keeps those rows whole where it can.
 import random
 import ./budget
 import ./draft { Draft }
@@ -123,8 +123,8 @@ pub fn assign(edit layout: Draft, mixed_row_cost: Int, max_work: Int, edit rng: 
     before = layout.score()
     pouring_work = trial * lanes.size * budget.trial_steps_per_row
     if layout.work - start + pouring_work > max_work { break }
-    lacks_donors = before.gaps > 0 or before.at_risk > 0
-    if not lacks_donors and before.mixed_rows == 0 { break }
+    needs_donors = before.gaps > 0 or before.at_risk > 0
+    if not needs_donors and before.mixed_rows == 0 { break }
 
     mark = layout.mark()
     new_choices = vary(choices, amounts.size, edit rng)
@@ -133,14 +133,14 @@ pub fn assign(edit layout: Draft, mixed_row_cost: Int, max_work: Int, edit rng: 
       if new_runs[at] != runs[at] { plant(edit layout, lane, new_runs[at]) }
     }
 
-    // Ties help the search to move on, but with no lack of donors they would only spoil the even
+    // Ties help the search to move on, but if no tree needs a donor they would only spoil the even
     // spread. They don't move trees to empty rows either, as scattered rows can't share pollen
     // trees.
     after = layout.score()
     added_gaps = after.gaps - before.gaps + (after.mixed_rows - before.mixed_rows) * mixed_row_cost
     added = 2 * added_gaps + after.at_risk - before.at_risk
     uses_same_rows = every at in 0..lanes.size { new_runs[at].is_empty() == runs[at].is_empty() }
-    if added < 0 or (added == 0 and lacks_donors and uses_same_rows) {
+    if added < 0 or (added == 0 and needs_donors and uses_same_rows) {
       (choices, runs) = (new_choices, new_runs)
     } else {
       layout.undo_to(mark)

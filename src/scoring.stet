@@ -1,8 +1,8 @@
 // Says what makes one layout better than another. Which judgment applies depends on what is being
 // compared:
-// - `Score.beats` judges a change by any stage but the backups. It puts the counts before risk, but
-//   doesn't let a backup be traded for them.
-// - `is_backup_gain` judges a backup. That's often an extra tree, so the counts are left out.
+// - `Score.beats` is the usual judgment of a change to a draft. It puts the counts before risk, but
+//   doesn't let a backup be traded for them. A stage that departs from it says why.
+// - `is_backup_gain` judges a backup. That's often an extra tree, so it ignores the counts.
 // - `is_backup_gain_once_mended` judges backups again, when the wanted trees that they displaced
 //   have had their chance to be planted elsewhere.
 // - `is_better_attempt` chooses between two finished attempts with no backups. A Score would break

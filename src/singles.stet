@@ -1,4 +1,4 @@
-// The second stage of a layout: putting in single pollen trees where whole rows left gaps.
+// Puts in single pollen trees where whole rows left gaps.
 import random
 import ./candidates { Candidate, Prospect, max_chain }
 import ./draft { Draft }

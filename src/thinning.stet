@@ -60,7 +60,8 @@ fn shift(edit layout: Draft, at: Size, edit rng: random.Rng) -> Size {
   if picked is some(to) and layout.allows(to, tree) {
     layout.set(to, tree)
 
-    // A single tree makes one break at the end of a row and two elsewhere, which would trap it.
+    // A tie is kept, as a move only makes way for a later removal. A single tree makes one break at
+    // the end of a row and two elsewhere, which would trap it.
     var after = layout.score()
     if is_single { after.breaks = before.breaks }
     if after <= before and not after.gives_up_backups(before) { return to }
