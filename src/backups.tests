@@ -1,13 +1,11 @@
-import ./orchard { Orchard, Variety }
-import ./samples { block, drawn, with_backup, picture, variety }
+import ./orchard { Orchard }
+import ./samples { block, crab, drawn, picture, variety, with_backup }
 
 fn backed_up(site: Orchard, marks: Str) -> Text {
   var layout = drawn(site, marks), rng = random.new(1)
   back_up_all(edit layout, 1_000_000, edit rng)
   picture(site, layout.trees)
 }
-
-fn crab(pollinates: [Size]) -> Variety { variety("Crab", 0, pollinates, is_pollen_only: true) }
 
 test "a backup takes an empty spot if it can, and else a wanted tree's" {
   varieties = [variety("A", 2, []), crab([0])]
@@ -41,7 +39,7 @@ test "a backup takes the spot of a variety's last tree only if that can stand el
   varieties = [variety("A", 1, []), crab([0, 2]), variety("C", 1, [])]
   expect backed_up(with_backup(block([3], 4, varieties), :tree), "BAC") == "BAC"
 
-  roomier = block([3, 1], 2, [variety("A", 1, []), crab([0]), Variety { ..crab([]), wanted: 1 }])
+  roomier = block([3, 1], 2, [variety("A", 1, []), crab([0]), crab([], wanted: 1)])
   expect backed_up(with_backup(roomier, :tree), "BAC .") == "BAB C"
 }
 

@@ -1,5 +1,5 @@
 import ./orchard { Backup, Orchard }
-import ./samples { block, drawn, picture, variety }
+import ./samples { block, crab, drawn, picture, variety }
 
 fn settled(site: Orchard, marks: Str) -> Text {
   var layout = drawn(site, marks)
@@ -51,7 +51,7 @@ test "missing trees continue their own run" {
 }
 
 test "trees move next to an existing donor, to save buying another" {
-  var site = block([8], 4, [variety("A", 2, []), variety("B", 1, [0], is_pollen_only: true)])
+  var site = block([8], 4, [variety("A", 2, []), crab([0], wanted: 1)])
   site.spots[7].existing = 1
   var layout = drawn(site, "AAB.....")
   regroup(edit layout, 1_000_000)
@@ -59,38 +59,36 @@ test "trees move next to an existing donor, to save buying another" {
 }
 
 test "when room is shared out, a spot that one variety can't use goes to another" {
-  crab = variety("Crab", 0, [0], is_pollen_only: true)
-  var site = block([3], 2, [variety("A", 10, []), variety("B", 10, [1]), crab])
+  var site = block([3], 2, [variety("A", 10, []), variety("B", 10, [1]), crab([0])])
   site.spots[1].existing = 2
   expect settled(site, "A.B") == "ACA"
 }
 
 test "a full row isn't broken into scraps to save a pollen tree" {
-  crab = variety("B", 0, [0], is_pollen_only: true)
-  site = block([10, 10, 10], 5, [variety("A", 8, []), crab])
+  site = block([10, 10, 10], 5, [variety("A", 8, []), crab([0])])
   var layout = drawn(site, ".......... AABAAAABAA ..........")
   regroup(edit layout, 1_000_000)
   expect picture(site, layout.trees) == ".......... AABAAAABAA .........."
 }
 
 test "a backup doesn't give way to the wanted tree that it displaced" {
-  site = block([4], 6, [variety("A", 3, []), variety("B", 0, [0], is_pollen_only: true)])
+  site = block([4], 6, [variety("A", 3, []), crab([0])])
   expect settled(site, "BAAB") == "AAAB"
   expect settled(samples.with_backup(site, :tree), "BAAB") == "BAAB"
 }
 
 test "a missing tree is planted though it's at risk, in an empty spot or a spare tree's" {
-  crab = variety("B", 1, [0], is_pollen_only: true)
-  expect settled(samples.with_backup(block([3], 4, [variety("A", 2, []), crab]), :tree), "BA.")
-    == "BAA"
+  expect settled(
+    samples.with_backup(block([3], 4, [variety("A", 2, []), crab([0], wanted: 1)]), :tree),
+    "BA.",
+  ) == "BAA"
 
   // There's room for half of each.
-  crowded = block([4], 6, [variety("A", 4, []), variety("B", 4, [0], is_pollen_only: true)])
+  crowded = block([4], 6, [variety("A", 4, []), crab([0], wanted: 4)])
   expect settled(samples.with_backup(crowded, :variety), "BBBA") == "BBAA"
 }
 
 test "unwanted trees that only back each other up are both taken out" {
-  crab = variety("C", 1, [0, 1], is_pollen_only: true)
-  site = block([3], 4, [variety("A", 0, [1]), variety("B", 0, [0]), crab])
+  site = block([3], 4, [variety("A", 0, [1]), variety("B", 0, [0]), crab([0, 1], wanted: 1)])
   expect settled(samples.with_backup(site, each(Backup.tree, Backup.variety)), "ABC") == "..C"
 }

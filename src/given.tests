@@ -1,5 +1,5 @@
 import ./orchard { Orchard }
-import ./samples { block, give, picture, variety }
+import ./samples { block, crab, give, picture, variety }
 
 fn filled(site: Orchard) -> Text {
   var layout = Draft(site)
@@ -25,8 +25,7 @@ test "spots that could never have pollen are filled last" {
 }
 
 test "trees move along their given row to where the pollen is, and then to a backup" {
-  crab = variety("Crab", 0, [0], is_pollen_only: true)
-  site = samples.with_backup(give(block([5, 5], 5, [variety("A", 2, []), crab]), "A."), :tree)
+  site = samples.with_backup(give(block([5, 5], 5, [variety("A", 2, []), crab([0])]), "A."), :tree)
   var layout = samples.drawn(site, "AA... ...BB")
   move_to_pollen(edit layout)
   expect picture(site, layout.trees) == "...AA ...BB"

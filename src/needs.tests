@@ -1,6 +1,6 @@
 import ./draft { Draft }
 import ./orchard { Backup, Variety }
-import ./samples { block, variety }
+import ./samples { block, crab, variety }
 
 fn needs_of(varieties: [Variety]) -> List<Need> { Draft(block([20], 4, varieties)).needs }
 
@@ -15,7 +15,7 @@ test "a donor isn't a last resort for a variety that nobody wants" {
 }
 
 test "a donor isn't a last resort if there's another that can be covered, or needn't be" {
-  other = each(variety("C", 0, [0, 2]), variety("Crab", 0, [0], is_pollen_only: true))
+  other = each(variety("C", 0, [0, 2]), crab([0]))
   expect needs_of([variety("A", 5, []), variety("B", 0, [0]), other])[1] is :hopeless
 }
 
@@ -26,9 +26,9 @@ fn is_beyond(backup: Backup, donors: [Variety]) -> Bool {
 }
 
 test "a variety is beyond backup if too few of its donors can be covered" {
-  crab = variety("Crab", 0, [0], is_pollen_only: true)
   barren = variety("B", 0, [0])
-  expect is_beyond(:tree, [barren]) and not is_beyond(:tree, [crab])
-  expect is_beyond(:variety, [crab, barren]) and not is_beyond(:variety, [crab, crab])
+  expect is_beyond(:tree, [barren]) and not is_beyond(:tree, [crab([0])])
+  expect is_beyond(:variety, [crab([0]), barren])
+    and not is_beyond(:variety, [crab([0]), crab([0])])
   expect not is_beyond(:unneeded, [barren])
 }

@@ -1,6 +1,6 @@
 import random
 import ./orchard { Backup, Variety }
-import ./samples { block, picture, variety }
+import ./samples { block, crab, picture, variety }
 
 fn trees_of(made: Plan) -> List<Size?> { made.cells.map(cell => cell.variety()) }
 
@@ -10,8 +10,7 @@ test "a scarce variety is spread out as pollen trees, so that none is extra" {
 }
 
 test "with room to spare, pollen trees don't cost any wanted ones" {
-  made =
-    lay_out(block([20], 4, [variety("A", 12, []), variety("Crab", 0, [0], is_pollen_only: true)]))
+  made = lay_out(block([20], 4, [variety("A", 12, []), crab([0])]))
   expect made.order == [12, 3]
 }
 
@@ -81,8 +80,7 @@ test "the same orchard gets the same plan" {
 }
 
 test "a solid block keeps most of its rows whole" {
-  crab = variety("Crab", 0, [0], is_pollen_only: true)
-  made = lay_out(block(List.filled(15, 30), 10, [variety("A", 450, []), crab]), attempts: 2)
+  made = lay_out(block(List.filled(15, 30), 10, [variety("A", 450, []), crab([0])]), attempts: 2)
   pictures = picture(made.site, trees_of(made)).split(' ').list()
   expect samples.model_uncovered(made.site, trees_of(made)).is_empty()
 
@@ -202,7 +200,7 @@ test "with plenty of room every wanted tree is planted, however many are at risk
 }
 
 test "under variety, nothing more is ordered for trees that only one variety suits" {
-  donor = each(variety("Crab", 0, [0], is_pollen_only: true), variety("B", 0, [0]))
+  donor = each(crab([0]), variety("B", 0, [0]))
   site = block([20, 20], 6, [variety("A", each(25, 40), [1]), donor])
   expect lay_out(samples.with_backup(site, :variety)).order == lay_out(site).order
 }
@@ -243,8 +241,7 @@ test "the other rows share what the given rows leave lacking" {
 }
 
 test "a given row takes no pollen tree, though its own trees go uncovered" {
-  crab = variety("Crab", 0, [0], is_pollen_only: true)
-  site = block([3, 3, 3], 4, [variety("A", 9, []), crab])
+  site = block([3, 3, 3], 4, [variety("A", 9, []), crab([0])])
   expect planned(samples.give(site, "AAA")) == "AAA AAA AAA"
   expect planned(samples.give(site, "AA.")) == "AAA AAA BBB"
 }
@@ -260,8 +257,8 @@ test "the other rows are placed to give a given row its pollen, and to have some
 }
 
 test "another donor is preferred to an extra tree outside its variety's given rows" {
-  crab = variety("Crab", 0, [1], is_pollen_only: true)
-  var site = block([], 2, [variety("A", 3, [1], is_pollen_only: true), variety("B", 8, []), crab])
+  var site =
+    block([], 2, [variety("A", 3, [1], is_pollen_only: true), variety("B", 8, []), crab([1])])
   site.add_row("1", 0, 0, 200, 3, given: 0)
   site.add_row("2", 9000, 0, 200, each(8, 12))
   made = lay_out(site)
@@ -270,8 +267,7 @@ test "another donor is preferred to an extra tree outside its variety's given ro
 }
 
 test "pollen trees stand in the row that's given to them, and only as many as are needed" {
-  crab = variety("Crab", 0, [0], is_pollen_only: true)
-  site = block([5, 5, 5], 6, [variety("A", 5, []), crab])
+  site = block([5, 5, 5], 6, [variety("A", 5, []), crab([0])])
   expect planned(samples.give(site, ".AB")) == "..... AAAAA ..B.."
 }
 
@@ -330,8 +326,8 @@ fn full_with_one_variety_at_risk(seed: Int) -> Orchard {
   varieties: List<Variety> = [
     variety("A", sizes.sum() - exposed, []),
     variety("B", exposed, []),
-    variety("Crab", 0, [0, 1], is_pollen_only: true),
-    variety("Malus", 0, [0], is_pollen_only: true),
+    crab([0, 1]),
+    crab([0]),
     variety("Barren", 0, if rng.chance(0.5) { [1] } else { [] }),
   ]
   samples.with_backup(block(sizes, rng.between(8, 12), varieties), :variety)
@@ -361,8 +357,7 @@ test "a far row that's given to Gala gets its 6, though the Honeycrisp need more
 }
 
 test "three crabs displace three of 78 Gala, and neither of 2 Cox" {
-  crab = variety("Crab", 0, [0, 1], is_pollen_only: true)
-  var site = block([], 15, [variety("Gala", 78, []), variety("Cox", 2, []), crab])
+  var site = block([], 15, [variety("Gala", 78, []), variety("Cox", 2, []), crab([0, 1])])
   for row in 0..4 { site.add_row("{row + 1}", row * 500, 0, 300, 20) }
   expect lay_out(site).order == [75, 2, 3]
 }
@@ -376,7 +371,7 @@ fn full_with_small_varieties(seed: Int) -> Orchard {
   wanted = sizes.sum() - grown.sum(small => Int(small.wanted)) + max(rng.between(-40, 40), 0)
   grown.insert(rng.below(grown.size + 1), variety("Large", wanted, []))
 
-  var crabs = List.filled_by(2, id => variety("Crab{id}", 0, [], is_pollen_only: true))
+  var crabs = List.filled(2, crab([]))
   for id in 0..grown.size {
     first = rng.below(2)
     crabs[first].pollinates.push(id)
@@ -404,7 +399,7 @@ fn two_fields(gala: Int, spartan: Int, cox: Int, bramley: Int, metres_of_reach: 
     variety("Spartan", spartan, []),
     variety("Cox", cox, [1]),
     variety("Bramley", bramley, []),
-    variety("Crab", 0, [3], is_pollen_only: true),
+    crab([3]),
   ]
   samples.with_backup(block([], metres_of_reach, varieties), :tree)
 }
@@ -465,16 +460,16 @@ fn scanty(seed: Int) -> Orchard {
 // one crab. The only spot for another is given to crabs, or else a wanted Malus is in the way.
 fn with_a_far_field(take site: Orchard, is_given: Bool) -> Orchard {
   bramley = site.varieties.size
-  (crab, malus) = (bramley + 1, bramley + 2)
+  (donor, malus) = (bramley + 1, bramley + 2)
   site.varieties += [
     Variety { ..variety("Bramley", 2, []), backup: :tree },
-    variety("Crab", 0, [bramley], is_pollen_only: true),
+    crab([bramley]),
     variety("Malus", if is_given { 5 } else { 6 }, [], is_pollen_only: true),
   ]
-  site.add_row("Spare", 50_000, 0, 50, 1, if is_given { some(crab) } else { none })
+  site.add_row("Spare", 50_000, 0, 50, 1, if is_given { some(donor) } else { none })
   first = site.spots.size
   site.add_row("Old", 50_050, -50, 10, 8)
-  for step, id in [malus, malus, malus, malus, malus, crab, bramley, bramley] {
+  for step, id in [malus, malus, malus, malus, malus, donor, bramley, bramley] {
     site.spots[first + step].existing = id
   }
 

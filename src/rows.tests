@@ -1,5 +1,5 @@
 import ./orchard { Orchard }
-import ./samples { block, picture, variety }
+import ./samples { block, crab, picture, variety }
 
 fn assigned(site: Orchard) -> Draft {
   var layout = Draft(site), rng = random.new(1)
@@ -45,7 +45,9 @@ test "rows stay together when scattering them gains nothing, so that they can sh
 }
 
 test "rows are rearranged until each that needs a backup is between its donors" {
-  crab = variety("Crab", 2, [0], is_pollen_only: true)
-  site = samples.with_backup(block([2, 2, 2], 4, [variety("A", 2, []), crab, crab]), :variety)
+  site = samples.with_backup(
+    block([2, 2, 2], 4, [variety("A", 2, []), crab([0], wanted: 2), crab([0], wanted: 2)]),
+    :variety,
+  )
   expect picture(site, assigned(site).trees)[3..5] == "AA"
 }

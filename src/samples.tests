@@ -14,6 +14,11 @@ pub fn variety(
   Variety { name, wanted, is_pollen_only, blooms, pollinates }
 }
 
+// A variety that needs no pollen itself, and that's only ordered for its own unless it's wanted.
+pub fn crab(pollinates: [Size], wanted: Int = 0) -> Variety {
+  variety("Crab", wanted, pollinates, is_pollen_only: true)
+}
+
 // Rows of these sizes, 4 m apart, with a spot every 2 m.
 pub fn block(sizes: [Int], metres_of_reach: Int, varieties: [Variety]) -> Orchard {
   var site = Orchard { seasons: ["early", "late"], varieties, reach: metres_of_reach * 100 }

@@ -1,5 +1,5 @@
 import ./orchard { Orchard }
-import ./samples { block, drawn, picture, variety }
+import ./samples { block, crab, drawn, picture, variety }
 
 fn thinned(site: Orchard, marks: Str) -> Text {
   var layout = drawn(site, marks), rng = random.new(1)
@@ -18,12 +18,12 @@ test "whole rows are left alone" {
 }
 
 test "a pollen tree that's a backup isn't thinned out" {
-  site = block([4], 6, [variety("A", 4, []), variety("B", 0, [0], is_pollen_only: true)])
+  site = block([4], 6, [variety("A", 4, []), crab([0])])
   expect thinned(site, "BAAB").count("B") == 1
   expect thinned(samples.with_backup(site, :tree), "BAAB").count("B") == 2
 }
 
 test "backups are moved into place, so that six pollen trees become four" {
-  site = block([10], 4, [variety("A", 10, []), variety("B", 0, [0], is_pollen_only: true)])
+  site = block([10], 4, [variety("A", 10, []), crab([0])])
   expect thinned(samples.with_backup(site, :tree), "BBABBAABAB").count("B") == 4
 }

@@ -1,4 +1,4 @@
-import ./samples { block, drawn, picture, variety }
+import ./samples { block, crab, drawn, picture, variety }
 
 fn trimmed(site: Orchard, marks: Str) -> Text {
   made = trim(Plan(site, drawn(site, marks).trees))
@@ -26,7 +26,7 @@ test "a donor goes when the only tree that needed it has gone" {
 }
 
 test "no tree is bought to pollinate one that needs no pollen" {
-  site = block([2], 6, [variety("A", 0, [1]), variety("Crab", 1, [], is_pollen_only: true)])
+  site = block([2], 6, [variety("A", 0, [1]), crab([], wanted: 1)])
   expect trimmed(site, "AB") == ".B"
 }
 

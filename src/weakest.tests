@@ -1,5 +1,5 @@
 import ./orchard { Bloom }
-import ./samples { block, variety }
+import ./samples { block, crab, variety }
 
 test "each uncovered tree is listed with its reason, however few covered ones are asked for" {
   var site =
@@ -17,8 +17,7 @@ test "each uncovered tree is listed with its reason, however few covered ones ar
 }
 
 test "covered trees are ranked by donors, then overlap, then distance" {
-  crab = variety("Crab", 0, [1, 2], is_pollen_only: true)
-  var site = block([6], 4, [crab, variety("Gala", 0, []), variety("Fuji", 0, [])])
+  var site = block([6], 4, [crab([1, 2]), variety("Gala", 0, []), variety("Fuji", 0, [])])
   site.varieties[2].blooms[0] = Bloom { first: 19, last: 25 }
   site.add_row("2", 10_000, 0, 100, 3)
   made = Plan(site, [none, some(1), some(0), some(2), some(1), none, some(0), some(2), some(0)])
