@@ -3,7 +3,7 @@
 import random
 import ./orchard { Orchard }
 import ./planner
-import ./samples { block, variety }
+import ./samples { block, trees_of, variety }
 
 // Eight spots, in which the wanted trees fit, with few or none to spare.
 fn cramped(seed: Int) -> Orchard {
@@ -157,7 +157,7 @@ test "in 400 cramped orchards, the search falls no further short of the best tha
   for seed in 0..400 {
     site = cramped(seed)
     judge = Judge(site)
-    trees = planner.lay_out(site).cells.map(cell => cell.variety())
+    trees = trees_of(planner.lay_out(site))
     avoidable = judge.avoidable(judge.faults(trees))
     total.uncovered += avoidable.uncovered
     total.short += avoidable.short
@@ -223,7 +223,7 @@ test "in 100 cramped orchards, the search leaves no more trees needlessly at ris
   var total = 0
   for seed in 0..100 {
     site = samples.with_backup(cramped(seed), if seed % 2 == 0 { :tree } else { :variety })
-    total += Judge(site).avoidable_risk(planner.lay_out(site).cells.map(cell => cell.variety()))
+    total += Judge(site).avoidable_risk(trees_of(planner.lay_out(site)))
   }
 
   // This is the search's own figure, with no slack. When it improves, lower it to match.
@@ -270,8 +270,7 @@ test "in a given row that has spots to spare, no other choice of them would cove
   var total = 0
   for seed in 0..400 {
     site = cramped_with_a_spare_given_spot(seed) else continue
-    total += Judge(site)
-      .avoidable_in_given_row(planner.lay_out(site).cells.map(cell => cell.variety()))
+    total += Judge(site).avoidable_in_given_row(trees_of(planner.lay_out(site)))
   }
 
   expect total == 0

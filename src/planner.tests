@@ -1,8 +1,25 @@
 import random
 import ./orchard { Backup, Variety }
-import ./samples { block, crab, picture, variety }
+import ./samples { block, crab, picture, trees_of, variety }
 
-fn trees_of(made: Plan) -> List<Size?> { made.cells.map(cell => cell.variety()) }
+fn without(trees: [Size?], at: Size) -> List<Size?> {
+  var left = copy trees
+  left[at] = none
+  left
+}
+
+// Says whether, by the model, some tree would be uncovered for the loss of this one.
+fn is_missed_for_cover(site: Orchard, trees: [Size?], at: Size) -> Bool {
+  uncovered = samples.model_uncovered(site, trees)
+  samples.model_uncovered(site, without(trees, at)).any(spot => not uncovered.has(spot))
+}
+
+// Says whether, by the model, some tree would be uncovered or at risk for the loss of this one.
+fn is_missed(site: Orchard, trees: [Size?], at: Size) -> Bool {
+  if is_missed_for_cover(site, trees, at) { return true }
+  at_risk = samples.model_at_risk(site, trees)
+  samples.model_at_risk(site, without(trees, at)).any(spot => not at_risk.has(spot))
+}
 
 test "a scarce variety is spread out as pollen trees, so that none is extra" {
   made = lay_out(block([20], 4, [variety("A", 16, [1]), variety("B", 4, [0])]))
@@ -29,10 +46,7 @@ test "the model agrees on which trees are uncovered, and each extra tree is need
     expect (made.standings[at] is :uncovered) == uncovered.has(at)
     :new(id) = cell else continue
     if trees.count(tree => tree == id) <= site.varieties[id].wanted { continue }
-
-    var without = copy trees
-    without[at] = none
-    expect samples.model_uncovered(site, without).any(spot => not uncovered.has(spot))
+    expect is_missed_for_cover(site, trees, at)
   }
 }
 
@@ -67,10 +81,7 @@ test "a new tree that something suits goes without pollen only if another depend
     :new(id) = made.cells[at] else continue
     if site.spots[at].given is not none { continue }
     if every donor in 0..site.varieties.size { not site.suits(donor, id) } { continue }
-
-    var without = copy trees
-    without[at] = none
-    expect samples.model_uncovered(site, without).any(spot => not uncovered.has(spot))
+    expect is_missed_for_cover(site, trees, at)
   }
 }
 
@@ -171,17 +182,12 @@ test "backups cost no cover, and by the model, each extra tree gives cover or ba
   // This leaves out `waste.trim`, which would hide a wasteful search.
   trees = search.with_backups(site, plain, 2).trees
   uncovered = samples.model_uncovered(site, trees)
-  at_risk = samples.model_at_risk(site, trees)
   expect uncovered.size <= samples.model_uncovered(site, trees_of(plain)).size
   for at, tree in trees {
     id = tree else continue
     if site.spots[at].existing is not none { continue }
     if trees.count(other => other == id) <= site.varieties[id].wanted { continue }
-
-    var without = copy trees
-    without[at] = none
-    expect samples.model_uncovered(site, without).any(spot => not uncovered.has(spot))
-      or samples.model_at_risk(site, without).any(spot => not at_risk.has(spot))
+    expect is_missed(site, trees, at)
   }
 }
 
@@ -269,16 +275,6 @@ test "another donor is preferred to an extra tree outside its variety's given ro
 test "pollen trees stand in the row that's given to them, and only as many as are needed" {
   site = block([5, 5, 5], 6, [variety("A", 5, []), crab([0])])
   expect planned(samples.give(site, ".AB")) == "..... AAAAA ..B.."
-}
-
-// Says whether, by the model, some tree would be uncovered or at risk for the loss of this one.
-fn is_missed(site: Orchard, trees: [Size?], at: Size) -> Bool {
-  uncovered = samples.model_uncovered(site, trees)
-  at_risk = samples.model_at_risk(site, trees)
-  var without = copy trees
-  without[at] = none
-  samples.model_uncovered(site, without).any(spot => not uncovered.has(spot))
-    or samples.model_at_risk(site, without).any(spot => not at_risk.has(spot))
 }
 
 // This leaves out `Plan` and `waste.trim`, which would hide a search that broke the rules.

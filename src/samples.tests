@@ -2,6 +2,7 @@
 import random
 import ./draft { Draft }
 import ./orchard { Backup, Bloom, Length, Orchard, Variety }
+import ./plan { Plan }
 
 // A variety that flowers with every other one from here.
 pub fn variety(
@@ -160,6 +161,8 @@ pub fn model_at_risk(site: Orchard, trees: [Size?]) -> List<Size> {
     }
   })
 }
+
+pub fn trees_of(made: Plan) -> List<Size?> { made.cells.map(cell => cell.variety()) }
 
 // Draws the rows with a space between them. A is the first variety, and a dot is an empty spot.
 pub fn picture(site: Orchard, trees: [Size?]) -> Text {

@@ -2,7 +2,7 @@ import ./samples { block, crab, drawn, picture, variety }
 
 fn trimmed(site: Orchard, marks: Str) -> Text {
   made = trim(Plan(site, drawn(site, marks).trees))
-  picture(site, made.cells.map(cell => cell.variety()))
+  picture(site, samples.trees_of(made))
 }
 
 test "of two extra trees that do the same job, one stays" {
