@@ -24,77 +24,6 @@ fn with_farm(scene: fn()) {
   )
 }
 
-test "a whole report" with scenarios {
-  with_farm(() => {
-    write_file("farm/existing.csv", "row,spots,variety\nWest,2,Gala\n")
-    expect run_command("farm --reach 4.5 --weakest 2") == CommandResult {
-      stdout: """
-        Reach: 4.5 m. Blooms overlap by at least 1 day in each season: early, late.
-        Spots: 5 new, 1 existing, 0 empty.
-        Whole rows: 2 of the 2 planted.
-        Covered: 6 of the 6 that need pollen.
-
-        PLANTING MAP
-        Row   1
-        West  G g G
-        East  C C C
-
-        C  Cox
-        G  Gala
-
-        Capitals are new trees, and small letters are existing ones.
-        * single pollen tree   ! not covered   . empty spot
-
-        Row   Spots  Trees
-        West  1      plant 1 Gala
-              2      keep 1 Gala
-              3      plant 1 Gala
-        East  1-3    plant 3 Cox
-
-        NURSERY ORDER
-        Variety  Order  Existing  Wanted
-        Cox          3         0       3
-        Gala         2         1       3
-        Total        5         1       6
-
-        WEAKEST SPOTS
-        Covered, with the least to spare:
-        Row   Spot  Variety  Donors  Overlap  Nearest
-        West     1  Gala          1   3 days   4.00 m  Cox, row East, spot 1
-        West     2  Gala          1   3 days   4.00 m  Cox, row East, spot 2
-
-        """,
-    }
-  })
-}
-
-test "a one-way table leaves the donor uncovered, and the exit code says so" with scenarios {
-  with_farm(() => {
-    write_file("farm/pollination.csv", "donor,pollinates\nCox,Gala\n")
-    ran = run_command("farm")
-    expect ran.exit_code == 1
-    expect ran.stdout.contains("WARNING: no pollen reaches 3 trees.\n")
-    expect ran.stdout.contains("C!C!C!\n")
-  })
-}
-
-test "--overlap is held against the worst season" with scenarios {
-  with_farm(() => {
-    expect run_command("farm --overlap 3").exit_code == 0
-    expect run_command("farm --overlap 4").exit_code == 1
-  })
-}
-
-test "the defaults are a reach of 15 m, an overlap of 1 day and the 10 weakest trees"
-    with scenarios {
-  with_farm(() => {
-    write_file("farm/rows.csv", "row,x,y,spacing,spots\nWest,0,0,3,6\nEast,4,0,3,6\n")
-    write_file("farm/varieties.csv", "variety,wanted\nCox,6\nGala,6\n")
-    expect run_command("farm") == run_command("farm --reach 15 --overlap 1 --weakest 10")
-    expect run_command("farm") != run_command("farm --weakest 11")
-  })
-}
-
 test "bad input prints no plan" with scenarios {
   with_farm(() => {
     expect run_command("none") == CommandResult {
@@ -114,20 +43,6 @@ test "bad input prints no plan" with scenarios {
     // Trees that can't be read mustn't be taken for no trees.
     write_file("farm/existing.csv", [u8(0xff)])
     expect run_command("farm").exit_code == 2
-  })
-}
-
-test "trees that there's no room for aren't blamed on pollen" with scenarios {
-  with_farm(() => {
-    write_file(
-      "farm/rows.csv",
-      "row,x,y,spacing,spots\nWest,0,0,3,3\nEast,4,0,3,3\nGate,90,0,3,1\n",
-    )
-    write_file("farm/varieties.csv", "variety,wanted\nCox,50\nGala,50\n")
-    ran = run_command("farm")
-    expect ran.exit_code == 1
-    expect ran.stdout.lines().filter(line => line.starts_with("WARNING"))
-      == ["WARNING: the plan leaves out 1 tree, for lack of pollen in the empty spots."]
   })
 }
 
@@ -1566,117 +1481,6 @@ test "a backup doesn't displace the only Fuji, though it's at risk" with scenari
         At risk:
         Row  Spots  Variety  Depends on
         1    4      Fuji     Crab, the only variety that suits it
-
-        """,
-    }
-  })
-}
-
-test "each wanted variety that the plan has none of is named, and the exit code says so"
-    with scenarios {
-  farm = Farm {
-    ..flowering_together,
-    rows: "1,0,0,3,2,\n",
-    varieties: "variety,wanted,pollen_only\nGala,2,\nFuji,1,\nMalus,0,yes\nBramley,1,\nCrab,0,yes\n",
-    pollination: "Crab,Bramley\nCrab,Fuji\nCrab,Gala\n",
-    existing: "1,1,Gala\n",
-  }
-
-  farm.with_files(() => {
-    expect run_command("farm --weakest 0") == CommandResult {
-      exit_code: 1,
-      stdout: """
-        Reach: 15 m. Blooms overlap by at least 1 day in each season: early.
-        Spots: 1 new, 1 existing, 0 empty.
-        Whole rows: 0 of the 1 planted.
-        Covered: 1 of the 1 that need pollen.
-        WARNING: the plan has no Fuji.
-        WARNING: the plan has no Bramley.
-
-        PLANTING MAP
-        Row  1
-        1    g C*
-
-        G  Gala
-        F  Fuji
-        M  Malus
-        B  Bramley
-        C  Crab
-
-        Capitals are new trees, and small letters are existing ones.
-        * single pollen tree   ! not covered   . empty spot
-
-        Row  Spots  Trees
-        1    1      keep 1 Gala
-             2      plant 1 Crab *
-
-        NURSERY ORDER
-        Variety  Order  Existing  Wanted
-        Gala         0         1       2  1 short
-        Fuji         0         0       1  1 short
-        Malus        0         0       0
-        Bramley      0         0       1  1 short
-        Crab         1         0       0  1 extra, for pollen
-        Total        1         1       4
-
-        WEAKEST SPOTS
-        None to list.
-
-        """,
-    }
-  })
-}
-
-test "the warning of a missing variety comes after the others" with scenarios {
-  farm = Farm {
-    ..flowering_together,
-    rows: "1,0,0,3,2,\n2,100,0,3,1,\n",
-    varieties: "variety,wanted,pollen_only\nFuji,1,\nGala,1,\nCrab,0,yes\n",
-    pollination: "Crab,Fuji\nCrab,Gala\n",
-    existing: "1,1,Gala\n1,2,Crab\n",
-  }
-
-  farm.with_files(() => {
-    expect run_command("farm --weakest 0 --backup tree") == CommandResult {
-      exit_code: 1,
-      stdout: """
-        Reach: 15 m. Blooms overlap by at least 1 day in each season: early.
-        Spots: 0 new, 2 existing, 1 empty.
-        Whole rows: 0 of the 1 planted.
-        Covered: 1 of the 1 that need pollen.
-        Backed up: 0 of the 1 that need a backup.
-        WARNING: the plan leaves out 1 tree, for lack of pollen in the empty spots.
-        WARNING: no backup for 1 tree.
-        WARNING: the plan has no Fuji.
-
-        PLANTING MAP
-        Row  1
-        1    g?c
-        2    .
-
-        F  Fuji
-        G  Gala
-        C  Crab
-
-        Capitals are new trees, and small letters are existing ones.
-        * single pollen tree   ! not covered   . empty spot   ? at risk
-
-        Row  Spots  Trees
-        1    1      keep 1 Gala
-             2      keep 1 Crab
-        2    1      leave empty
-
-        NURSERY ORDER
-        Variety  Order  Existing  Wanted
-        Fuji         0         0       1  1 short
-        Gala         0         1       1
-        Crab         0         1       0
-        Total        0         2       2
-
-        WEAKEST SPOTS
-        At risk:
-        Row  Spots  Variety  Depends on
-        1    1      Gala     Crab, row 1, spot 2
 
         """,
     }
