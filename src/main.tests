@@ -1,5 +1,4 @@
 // These tests run the real main on a simulated machine.
-import random
 import server/scenarios { CommandResult, run_command, write_file }
 
 const dates = """
@@ -22,272 +21,6 @@ fn with_farm(scene: fn()) {
     ],
     scene,
   )
-}
-
-test "bad input prints no plan" with scenarios {
-  with_farm(() => {
-    expect run_command("none") == CommandResult {
-      exit_code: 2,
-      stderr: "orchard: \"none/rows.csv\": no such file or folder\n",
-    }
-
-    expect run_command("farm --reach 0").exit_code == 2
-    expect run_command("farm --overlap 0").exit_code == 2
-
-    write_file("farm/existing.csv", "row,spots,variety\nWest,4,Gala\n")
-    expect run_command("farm") == CommandResult {
-      exit_code: 2,
-      stderr: "orchard: existing.csv, line 2: the row \"West\" only has spots 1 to 3\n",
-    }
-
-    // Trees that can't be read mustn't be taken for no trees.
-    write_file("farm/existing.csv", [u8(0xff)])
-    expect run_command("farm").exit_code == 2
-  })
-}
-
-test "a mistyped month doesn't make blooms seem to overlap" with scenarios {
-  with_farm(() => {
-    rows = List.filled_by(8, at => "{at + 1},{at * 4},0,1.5,40\n")
-    write_file("farm/rows.csv", "row,x,y,spacing,spots\n{rows.join("")}")
-    write_file(
-      "farm/varieties.csv",
-      "variety,wanted,pollen_only\nIdared,160,\nFuji,160,\nCrab,0,yes\n",
-    )
-    write_file(
-      "farm/pollination.csv",
-      "donor,pollinates\nIdared,Fuji\nFuji,Idared\nCrab,Idared; Fuji\n",
-    )
-    write_file(
-      "farm/bloom.csv",
-      """
-        variety,season,first,last
-        Idared,early,2024-04-12,2024-05-21
-        Fuji,early,2024-04-23,2024-05-03
-        Crab,early,2024-04-14,2024-04-30
-        """,
-    )
-    expect run_command("farm") == CommandResult {
-      exit_code: 2,
-      stderr: "orchard: bloom.csv, line 2: Idared would flower for 40 days, and the limit is 30, so check the months and years\n",
-    }
-  })
-}
-
-fn misnamed(name: Str) -> CommandResult {
-  CommandResult {
-    exit_code: 2,
-    stderr: "orchard: existing.csv: it's missing, but the folder has \"{name}\", "
-      + "so save that as existing.csv or move it out of the folder\n",
-  }
-}
-
-test "existing trees in a misnamed file aren't ordered again" with scenarios {
-  name = each("existing.csv.csv", "existing.xlsx")
-  with_farm(() => {
-    write_file("farm/{name}", "row,spots,variety\nWest,2,Gala\n")
-    expect run_command("farm") == misnamed(name)
-  })
-}
-
-// Names that begin with "existing" but aren't existing.csv, in byte order.
-const near_misses: List<Text> = [
-  "EXISTING-trees.xlsx",
-  "Existing trees.csv",
-  "eXiStInG.CSV.bak",
-  "existing",
-  "existing (10).csv",
-  "existing (2).csv",
-  "existing.csv ",
-  "existing.csv.csv",
-  "existing.txt",
-  "existingtrees.csv",
-  "existingé.csv",
-]
-
-const other_names: List<Text> = [
-  "existin.csv", "old existing.csv", ".existing.csv", "e", "rows.bak",
-]
-
-test "whatever is in the folder, existing.csv alone is read, or the first near miss is named" (
-  seed: u32,
-) with scenarios {
-  var rng = random.new(seed)
-  share = rng.float() * rng.float()
-  strays = near_misses.filter(_ => rng.chance(share))
-  clutter = strays + other_names.filter(_ => rng.chance(0.5))
-  has_sheet = each(false, true)
-  name = ["existing.csv", "Existing.csv", "EXISTING.CSV"][rng.below(3)]
-  is_blank = rng.chance(0.3)
-  with_farm(() => {
-    if has_sheet {
-      write_file("farm/{name}", if is_blank { "" } else { "row,spots,variety\nWest,2,Gala\n" })
-    }
-
-    for other in rng.sample(clutter, clutter.size) {
-      write_file("farm/{other}", "row,spots,variety\nEast,1-3,Cox\n")
-    }
-
-    ran = run_command("farm")
-    if not has_sheet and strays.first() is some(first) {
-      expect ran == misnamed(first)
-    } else {
-      expect ran.exit_code == 0
-      expect ran.stdout.contains(" new, {Int(has_sheet and not is_blank)} existing")
-    }
-  })
-}
-
-const short_row_dates = """
-  variety,season,first,last
-  Gala,early,2024-04-20,2024-04-30
-  Fuji,early,2024-04-22,2024-05-02
-
-  """
-
-const standing_fuji = "row,spots,variety\n1,2,Fuji\n"
-
-// One row of three spots, for two Galas and a Fuji.
-fn with_short_row(scene: fn()) {
-  with_farm(() => {
-    write_file("farm/rows.csv", "row,x,y,spacing,spots\n1,0,0,3,3\n")
-    write_file("farm/varieties.csv", "variety,wanted\nGala,2\nFuji,1\n")
-    write_file("farm/bloom.csv", short_row_dates)
-    write_file("farm/pollination.csv", "donor,pollinates\nGala,Fuji\nFuji,Gala\n")
-    scene()
-  })
-}
-
-// Its report when the Fuji is standing, and the blooms overlap by this many days.
-fn short_row_report(days: Int) -> Text {
-  """
-    Reach: 15 m. Blooms overlap by at least 1 day in each season: early.
-    Spots: 2 new, 1 existing, 0 empty.
-    Whole rows: 0 of the 1 planted.
-    Covered: 3 of the 3 that need pollen.
-
-    PLANTING MAP
-    Row  1
-    1    G*f G*
-
-    G  Gala
-    F  Fuji
-
-    Capitals are new trees, and small letters are existing ones.
-    * single pollen tree   ! not covered   . empty spot
-
-    Row  Spots  Trees
-    1    1      plant 1 Gala *
-         2      keep 1 Fuji
-         3      plant 1 Gala *
-
-    NURSERY ORDER
-    Variety  Order  Existing  Wanted
-    Gala         2         0       2
-    Fuji         0         1       1
-    Total        2         1       3
-
-    WEAKEST SPOTS
-    Covered, with the least to spare:
-    Row  Spot  Variety  Donors  Overlap  Nearest
-    1       1  Gala          1   {days} days   3.00 m  Fuji, row 1, spot 2
-    1       3  Gala          1   {days} days   3.00 m  Fuji, row 1, spot 2
-    1       2  Fuji          2   {days} days   3.00 m  Gala, row 1, spot 1
-
-    """
-}
-
-test "a bloom of 30 days gets a plan, and one of 31 in a later season doesn't" with scenarios {
-  with_short_row(() => {
-    write_file("farm/existing.csv", standing_fuji)
-    write_file(
-      "farm/bloom.csv",
-      "variety,season,first,last\nGala,early,2024-02-10,2024-03-10\nFuji,early,2024-03-08,2024-03-18\n",
-    )
-    expect run_command("farm") == CommandResult { stdout: short_row_report(3) }
-
-    late = "Gala,late,2021-05-09,2021-05-19\nFuji,late,2021-05-01,2021-05-31\n"
-    write_file("farm/bloom.csv", short_row_dates + late)
-    expect run_command("farm") == CommandResult {
-      exit_code: 2,
-      stderr: "orchard: bloom.csv, line 5: Fuji would flower for 31 days, and the limit is 30, "
-        + "so check the months and years\n",
-    }
-  })
-}
-
-test "near misses stop the plan until there's an existing.csv, and are then ignored"
-    with scenarios {
-  with_short_row(() => {
-    write_file("farm/existing.txt", standing_fuji)
-    write_file("farm/EXISTING-trees.xlsx", "not a sheet\n")
-    expect run_command("farm") == misnamed("EXISTING-trees.xlsx")
-
-    write_file("farm/Existing.csv", standing_fuji)
-    write_file("farm/existing.csv.bak", "row,spots,variety\n1,1-3,Gala\n")
-    expect run_command("farm") == CommandResult { stdout: short_row_report(9) }
-  })
-}
-
-test "a crab under the heading pollen-only isn't reported as having no pollen" with scenarios {
-  with_short_row(() => {
-    write_file("farm/varieties.csv", "variety,wanted,Pollen-only\nGala,2,\nCrab,1,yes\n")
-    write_file(
-      "farm/bloom.csv",
-      "variety,season,first,last\nGala,early,2024-04-20,2024-04-30\nCrab,early,2024-04-12,2024-04-27\n",
-    )
-    write_file("farm/pollination.csv", "donor,pollinates\nCrab,Gala\n")
-    write_file("farm/existing.csv", "row,spots,variety\n1,1,Crab\n")
-    expect run_command("farm") == CommandResult {
-      stdout: """
-        Reach: 15 m. Blooms overlap by at least 1 day in each season: early.
-        Spots: 2 new, 1 existing, 0 empty.
-        Whole rows: 0 of the 1 planted.
-        Covered: 2 of the 2 that need pollen.
-
-        PLANTING MAP
-        Row  1
-        1    c G G
-
-        G  Gala
-        C  Crab
-
-        Capitals are new trees, and small letters are existing ones.
-        * single pollen tree   ! not covered   . empty spot
-
-        Row  Spots  Trees
-        1    1      keep 1 Crab
-             2-3    plant 2 Gala
-
-        NURSERY ORDER
-        Variety  Order  Existing  Wanted
-        Gala         2         0       2
-        Crab         0         1       1
-        Total        2         1       3
-
-        WEAKEST SPOTS
-        Covered, with the least to spare:
-        Row  Spot  Variety  Donors  Overlap  Nearest
-        1       3  Gala          1   8 days   6.00 m  Crab, row 1, spot 1
-        1       2  Gala          1   8 days   3.00 m  Crab, row 1, spot 1
-
-        """,
-    }
-  })
-}
-
-test "a sheet with both pollen_only and pollen-only gets no plan" with scenarios {
-  with_short_row(() => {
-    write_file(
-      "farm/varieties.csv",
-      "variety,wanted,pollen_only,pollen-only\nGala,2,,yes\nFuji,1,,\n",
-    )
-    write_file("farm/existing.csv", standing_fuji)
-    expect run_command("farm") == CommandResult {
-      exit_code: 2,
-      stderr: "orchard: varieties.csv, line 1: two columns have the same name\n",
-    }
-  })
 }
 
 test "a backup that isn't one of the three words gets no plan" with scenarios {

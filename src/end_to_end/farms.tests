@@ -51,6 +51,54 @@ pub const cox_and_gala = Farm {
   pollination: "Cox,Gala\nGala,Cox\n",
 }
 
+// One row of three spots, for two Galas and the Fuji that stands in the middle.
+pub const short_row = Farm {
+  rows: "1,0,0,3,3\n",
+  varieties: "Gala,2\nFuji,1\n",
+  pollination: "Gala,Fuji\nFuji,Gala\n",
+  existing: "1,2,Fuji\n",
+  seasons: ["early"],
+}
+
+// Its report when the blooms overlap by this many days.
+pub fn short_row_report(days: Int) -> Text {
+  """
+    Reach: 15 m. Blooms overlap by at least 1 day in each season: early.
+    Spots: 2 new, 1 existing, 0 empty.
+    Whole rows: 0 of the 1 planted.
+    Covered: 3 of the 3 that need pollen.
+
+    PLANTING MAP
+    Row  1
+    1    G*f G*
+
+    G  Gala
+    F  Fuji
+
+    Capitals are new trees, and small letters are existing ones.
+    * single pollen tree   ! not covered   . empty spot
+
+    Row  Spots  Trees
+    1    1      plant 1 Gala *
+         2      keep 1 Fuji
+         3      plant 1 Gala *
+
+    NURSERY ORDER
+    Variety  Order  Existing  Wanted
+    Gala         2         0       2
+    Fuji         0         1       1
+    Total        2         1       3
+
+    WEAKEST SPOTS
+    Covered, with the least to spare:
+    Row  Spot  Variety  Donors  Overlap  Nearest
+    1       1  Gala          1   {days} days   3.00 m  Fuji, row 1, spot 2
+    1       3  Gala          1   {days} days   3.00 m  Fuji, row 1, spot 2
+    1       2  Fuji          2   {days} days   3.00 m  Gala, row 1, spot 1
+
+    """
+}
+
 pub fn Farm.with_file(take self, name: Str, contents: [u8]) -> Farm {
   @other_files.push((name, contents))
   self
