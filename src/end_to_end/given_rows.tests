@@ -267,6 +267,52 @@ test "of the empty spots, the warning counts only those outside the given rows" 
     == ["WARNING: the plan leaves out 1 tree, for lack of pollen in the empty spots."]
 }
 
+test "a row that's given to a crab with none wanted gets only the crab that's needed"
+    with scenarios {
+  farm = Farm {
+    rows: "1,0,0,3,3,Gala\n2,4,0,3,3,Crab\n",
+    varieties: "Gala,3,\nCrab,0,yes\n",
+    pollination: "Crab,Gala\n",
+    seasons: ["early"],
+  }
+
+  expect farm.run("--reach 5 --weakest 0") == CommandResult {
+    stdout: """
+      Reach: 5 m. Blooms overlap by at least 1 day in each season: early.
+      Spots: 4 new, 0 existing, 2 empty.
+      Whole rows: 2 of the 2 planted.
+      Covered: 3 of the 3 that need pollen.
+
+      PLANTING MAP
+      Row  1
+      1    G G G
+      2    . C*.
+
+      G  Gala
+      C  Crab
+
+      Capitals are new trees, and small letters are existing ones.
+      * single pollen tree   ! not covered   . empty spot
+
+      Row  Spots  Trees
+      1    1-3    plant 3 Gala
+      2    1      leave empty
+           2      plant 1 Crab *
+           3      leave empty
+
+      NURSERY ORDER
+      Variety  Order  Existing  Wanted
+      Gala         3         0       3
+      Crab         1         0       0  1 extra, for pollen
+      Total        4         0       3
+
+      WEAKEST SPOTS
+      None to list.
+
+      """,
+  }
+}
+
 test "a given row's pollen tree stands in another row" with scenarios {
   farm = Farm {
     rows: "1,0,0,2,5,Honeycrisp\n2,3,1,3,3,\n",

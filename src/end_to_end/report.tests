@@ -44,11 +44,172 @@ test "a whole report" with scenarios {
   }
 }
 
+test "a second panel continues the longer rows, and two names with one initial get two letters"
+    with scenarios {
+  farm = Farm {
+    rows: "1,0,0,2,42\n2,4,0,2,46\n",
+    varieties: "Gala,42,\nGolden Delicious,46,\n",
+    pollination: "Gala,Golden Delicious\nGolden Delicious,Gala\n",
+    existing: "1,1-42,Gala\n",
+    bloom: """
+      Gala,early,2024-04-20,2024-04-30
+      Golden Delicious,early,2024-04-22,2024-05-02
+      """,
+  }
+
+  expect farm.run("--weakest 0") == CommandResult {
+    stdout: """
+      Reach: 15 m. Blooms overlap by at least 1 day in each season: early.
+      Spots: 46 new, 42 existing, 0 empty.
+      Whole rows: 2 of the 2 planted.
+      Covered: 88 of the 88 that need pollen.
+
+      PLANTING MAP
+      Row  1       5         10        15        20        25        30        35        40
+      1    g g g g g g g g g g g g g g g g g g g g g g g g g g g g g g g g g g g g g g g g
+      2    D D D D D D D D D D D D D D D D D D D D D D D D D D D D D D D D D D D D D D D D
+
+      Row  41      45
+      1    g g
+      2    D D D D D D
+
+      G  Gala
+      D  Golden Delicious
+
+      Capitals are new trees, and small letters are existing ones.
+      * single pollen tree   ! not covered   . empty spot
+
+      Row  Spots  Trees
+      1    1-42   keep 42 Gala
+      2    1-46   plant 46 Golden Delicious
+
+      NURSERY ORDER
+      Variety           Order  Existing  Wanted
+      Gala                  0        42      42
+      Golden Delicious     46         0      46
+      Total                46        42      88
+
+      WEAKEST SPOTS
+      None to list.
+
+      """,
+  }
+}
+
 test "a one-way table leaves the donor uncovered, and the exit code says so" with scenarios {
   ran = Farm { ..cox_and_gala, pollination: "Cox,Gala\n" }.run()
   expect ran.exit_code == 1
   expect ran.stdout.contains("WARNING: no pollen reaches 3 trees.\n")
   expect ran.stdout.contains("C!C!C!\n")
+}
+
+test "an uncovered tree's reason names each donor that misses its bloom, and the season"
+    with scenarios {
+  farm = Farm {
+    rows: "1,0,0,3,3\n",
+    varieties: "Idared,1,\nGala,1,\nHoneycrisp,1,\n",
+    pollination: "Honeycrisp,Gala\nIdared,Gala\n",
+    existing: "1,1,Idared\n1,2,Gala\n1,3,Honeycrisp\n",
+    bloom: """
+      Idared,early,2024-04-16,2024-04-25
+      Gala,early,2024-04-20,2024-04-30
+      Honeycrisp,early,2024-04-29,2024-05-08
+      Idared,late,2024-04-28,2024-05-07
+      Gala,late,2024-05-06,2024-05-16
+      Honeycrisp,late,2024-05-10,2024-05-19
+      """,
+  }
+
+  expect farm.run("--overlap 3") == CommandResult {
+    exit_code: 1,
+    stdout: """
+      Reach: 15 m. Blooms overlap by at least 3 days in each season: early, late.
+      Spots: 0 new, 3 existing, 0 empty.
+      Whole rows: 0 of the 1 planted.
+      Covered: 0 of the 3 that need pollen.
+      WARNING: no pollen reaches 3 trees.
+
+      PLANTING MAP
+      Row  1
+      1    i!g!h!
+
+      I  Idared
+      G  Gala
+      H  Honeycrisp
+
+      Capitals are new trees, and small letters are existing ones.
+      * single pollen tree   ! not covered   . empty spot
+
+      Row  Spots  Trees
+      1    1      keep 1 Idared
+           2      keep 1 Gala
+           3      keep 1 Honeycrisp
+
+      NURSERY ORDER
+      Variety     Order  Existing  Wanted
+      Idared          0         1       1
+      Gala            0         1       1
+      Honeycrisp      0         1       1
+      Total           0         3       3
+
+      WEAKEST SPOTS
+      Not covered:
+      Row  Spots  Variety     Why
+      1    1      Idared      pollination.csv lists no donor for it
+      1    2      Gala        too little bloom overlap with Idared in late, Honeycrisp in early
+      1    3      Honeycrisp  pollination.csv lists no donor for it
+
+      """,
+  }
+}
+
+test "a donor that gets no pollen itself is ordered for the trees that need it, and reported"
+    with scenarios {
+  farm = Farm {
+    rows: "1,0,0,3,3\n",
+    varieties: "Bramley,2,\nCox,0,\n",
+    pollination: "Cox,Bramley\n",
+    existing: "1,1,Bramley\n1,3,Bramley\n",
+    seasons: ["early"],
+  }
+
+  expect farm.run("--weakest 0") == CommandResult {
+    exit_code: 1,
+    stdout: """
+      Reach: 15 m. Blooms overlap by at least 1 day in each season: early.
+      Spots: 1 new, 2 existing, 0 empty.
+      Whole rows: 0 of the 1 planted.
+      Covered: 2 of the 3 that need pollen.
+      WARNING: no pollen reaches 1 tree.
+
+      PLANTING MAP
+      Row  1
+      1    b C!b
+
+      B  Bramley
+      C  Cox
+
+      Capitals are new trees, and small letters are existing ones.
+      * single pollen tree   ! not covered   . empty spot
+
+      Row  Spots  Trees
+      1    1      keep 1 Bramley
+           2      plant 1 Cox *
+           3      keep 1 Bramley
+
+      NURSERY ORDER
+      Variety  Order  Existing  Wanted
+      Bramley      0         2       2
+      Cox          1         0       0  1 extra, for pollen
+      Total        1         2       2
+
+      WEAKEST SPOTS
+      Not covered:
+      Row  Spots  Variety  Why
+      1    2      Cox      pollination.csv lists no donor for it
+
+      """,
+  }
 }
 
 test "trees that there's no room for aren't blamed on pollen" with scenarios {

@@ -20,6 +20,31 @@ test "bad input prints no plan" with scenarios {
   expect cox_and_gala.with_file("existing.csv", [0xff]).run().exit_code == 2
 }
 
+test "rows that overlap get no plan" with scenarios {
+  expect Farm { ..cox_and_gala, rows: "1,0,0,3,3\n2,0,6,3,3\n" }.run() == CommandResult {
+    exit_code: 2,
+    stderr: "orchard: rows.csv: the rows \"1\" and \"2\" overlap\n",
+  }
+}
+
+test "a variety with no dates for one season gets no plan" with scenarios {
+  farm = Farm {
+    rows: "1,0,0,3,3\n2,4,0,3,3\n",
+    varieties: "Gala,3,\nFuji,3,\n",
+    pollination: "Fuji,Gala\nGala,Fuji\n",
+    bloom: """
+      Gala,early,2024-04-20,2024-04-30
+      Fuji,early,2024-04-20,2024-04-30
+      Gala,late,2024-05-06,2024-05-16
+      """,
+  }
+
+  expect farm.run() == CommandResult {
+    exit_code: 2,
+    stderr: "orchard: bloom.csv: Fuji has no dates for the season \"late\"\n",
+  }
+}
+
 test "a mistyped month doesn't make blooms seem to overlap" with scenarios {
   farm = Farm {
     rows: List.filled_by(8, at => "{at + 1},{at * 4},0,1.5,40\n").join(""),

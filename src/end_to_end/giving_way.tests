@@ -1,6 +1,49 @@
-// Who gives way to pollen trees in a full orchard.
+// Who gives way in a full orchard, for want of room or to a pollen tree.
 import server/scenarios { CommandResult }
 import ./farms { Farm }
+
+test "too little room is shared in proportion, and that's no warning" with scenarios {
+  farm = Farm {
+    rows: "1,0,0,3,2\n2,4,0,3,4\n",
+    varieties: "Gala,8,\nFuji,4,\n",
+    pollination: "Fuji,Gala\nGala,Fuji\n",
+    seasons: ["early"],
+  }
+
+  expect farm.run("--weakest 0") == CommandResult {
+    stdout: """
+      Reach: 15 m. Blooms overlap by at least 1 day in each season: early.
+      Spots: 6 new, 0 existing, 0 empty.
+      Whole rows: 2 of the 2 planted.
+      Covered: 6 of the 6 that need pollen.
+
+      PLANTING MAP
+      Row  1
+      1    F F
+      2    G G G G
+
+      G  Gala
+      F  Fuji
+
+      Capitals are new trees, and small letters are existing ones.
+      * single pollen tree   ! not covered   . empty spot
+
+      Row  Spots  Trees
+      1    1-2    plant 2 Fuji
+      2    1-4    plant 4 Gala
+
+      NURSERY ORDER
+      Variety  Order  Existing  Wanted
+      Gala         4         0       8  4 short
+      Fuji         2         0       4  2 short
+      Total        6         0      12
+
+      WEAKEST SPOTS
+      None to list.
+
+      """,
+  }
+}
 
 test "a pollen tree displaces a tree of the larger variety, and not the only Fuji" with scenarios {
   farm = Farm {
