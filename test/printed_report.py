@@ -155,9 +155,9 @@ class Layout:
         self.needy = {place for place, name in trees.items() if name not in farm.pollen_only}
         self.uncovered = {place for place in self.needy if not self.donors[place]}
         self.covered = self.needy - self.uncovered
-        self.insured = {place for place, name in trees.items() if farm.backup(name) != "none"}
-        self.backed_up = {place for place in self.insured if farm.survives_any_loss(trees, place, self.donors[place])}
-        self.at_risk = self.insured - self.backed_up - self.uncovered
+        self.in_need_of_backup = {place for place, name in trees.items() if farm.backup(name) != "none"}
+        self.backed_up = {place for place in self.in_need_of_backup if farm.survives_any_loss(trees, place, self.donors[place])}
+        self.at_risk = self.in_need_of_backup - self.backed_up - self.uncovered
         self.empty = len(farm.points) - len(trees)
 
         counts, kept = collections.Counter(trees.values()), collections.Counter(farm.existing.values())
@@ -233,8 +233,8 @@ def check_summary(farm, layout, text):
         f"Covered: {len(layout.covered)} of the {len(layout.needy)} that need pollen.",
     ]
     if farm.needs_backup():
-        seen["uncovered tree that needs a backup"] += len(layout.insured & layout.uncovered)
-        expected.append(f"Backed up: {len(layout.backed_up)} of the {len(layout.insured)} that need a backup.")
+        seen["uncovered tree that needs a backup"] += len(layout.in_need_of_backup & layout.uncovered)
+        expected.append(f"Backed up: {len(layout.backed_up)} of the {len(layout.in_need_of_backup)} that need a backup.")
     if layout.uncovered:
         expected.append(f"WARNING: no pollen reaches {plural(len(layout.uncovered), 'tree')}.")
     if layout.is_short_with_room:
