@@ -74,4 +74,4 @@ These are the rules that neither SPEC.md nor README.md gives.
   a sheet that has text but not its headings, and text in a column with no heading.
 - A bloom that's too long is reported as that, even if it makes its season too long as well.
 - To keep memory and arithmetic in range, there may be 1,000,000 wanted trees of a variety. Spacing
-  and reach go up to 10 km, and x and y up to 10,000 km either way.
+  and reach go up to 10 km.
